@@ -1,0 +1,19 @@
+# Notes
+
+## Open questions about the spec
+- **What is a streak?** The spec doesn't say. Here it's a run of days whose totals are all above
+  zero, so a zero, a negative total or a day with no data ends it.
+- **What is a record day?** Here it's a day whose total is above zero and beats every earlier day's.
+  Matching a record doesn't set one.
+- **What is spread?** Here it's the sum of each day's squared distance from its class's mean, as in
+  Jenks's natural breaks. A total counts once for each day that has it.
+- **What if clocks go back across the start of the day?** The wall clock decides, so the repeated
+  minutes return to the day before, and a later event can land on an earlier day.
+
+## Rules that must always hold
+1. Every date has exactly one cell, under the right weekday, including leap days.
+2. Equal totals always share a color, and a larger total is never lighter.
+3. A day with no data looks different from a day with zero.
+4. Each event counts once, exactly, toward the day that my own clock says it belongs to.
+5. No other grouping into that many classes has less spread.
+6. The outlined streak is really the longest, and a marked record really beat every day before it.
