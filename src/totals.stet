@@ -1,0 +1,66 @@
+// Adds up each day's amounts, and lays the totals out over whole years.
+import time { Date, DayNumber }
+import ./grid { new_years_day, new_years_eve }
+
+// Exact, so that totals that are equal on paper are equal here, whatever order they're added in.
+pub type Amount = Decimal(6)
+
+// An amount as people write it, such as 1,234.5.
+pub fn show(amount: Amount) -> Text { amount.text().without_trailing_zeros().with_commas() }
+
+// A day with no events has no entry.
+pub type Totals { pub readonly by_day: Map<DayNumber, Amount> }
+
+pub type TotalTooLarge {}
+
+pub fn Totals.new() -> Totals { Totals { by_day: Map() } }
+
+pub fn Totals.add(edit self, day: DayNumber, amount: Amount) {
+  spec exact = ((old @by_day).get(day) else 0).units + amount.units
+  claim succeeds == (Int.min_value() <= exact <= Int.max_value())
+  claim if succeeds { @by_day.get(day) is some(total) and total.units == exact }
+  claim every other: DayNumber {
+    if other != day { @by_day.get(other) == (old @by_day).get(other) }
+  }
+
+  edit total = @by_day.get_or_insert(day, 0)
+  total = total.checked_add(amount) else fail TotalTooLarge {}
+}
+
+// One entry for each date of some whole years, which is none if that day has no data.
+pub data Series { first_year: time.Year, last_year: time.Year, totals: List<Amount?> }
+  where first_year <= last_year
+    and totals.size
+      == new_years_eve(last_year).day_number() - new_years_day(first_year).day_number() + 1
+
+pub fn Series.index_of(self, date: Date) -> Int {
+  date.day_number() - new_years_day(@first_year).day_number()
+}
+
+pub fn Series.date_at(self, index: Int) -> Date {
+  require 0 <= index < @totals.size
+  claim @index_of(result) == index
+
+  Date.from_day_number(new_years_day(@first_year).day_number() + index)
+}
+
+// Covers every year from the first event's to the last one's. Returns none if there are no events.
+pub fn Totals.series(self) -> Series? {
+  claim (result is none) == @by_day.is_empty()
+  claim if result is some(series) {
+    spec start = new_years_day(series.first_year).day_number()
+    (every day, _ in @by_day { 0 <= day - start < series.totals.size })
+      and every index, total in series.totals { total == @by_day.get(start + index) }
+  }
+
+  days = @by_day.keys()
+  first_year = Date.from_day_number(try days.min()).year
+  last_year = Date.from_day_number(try days.max()).year
+  start = new_years_day(first_year).day_number()
+  size = new_years_eve(last_year).day_number() - start + 1
+  Series {
+    first_year,
+    last_year,
+    totals: List.filled_by(size, index => @by_day.get(start + index)),
+  }
+}
