@@ -17,3 +17,9 @@
 4. Each event counts once, exactly, toward the day that my own clock says it belongs to.
 5. No other grouping into that many classes has less spread.
 6. The outlined streak is really the longest, and a marked record really beat every day before it.
+
+## Other rules
+- Column names ignore case and spaces around them. Other columns and blank rows are ignored.
+- A blank amount is an error, and not a zero. So is a file with no events.
+- A leap second belongs to the minute that it ends.
+- Two rows of the clock table can't have the same instant.

@@ -1,0 +1,85 @@
+// Reads the two CSV files: the events, and the table of clock changes.
+import csv
+import time
+import zone
+import ./clocks { Change, ClockTable, LocalDays, Offset, Seconds, Stamp }
+import ./totals { Amount, Series, Totals }
+
+// What's wrong with a file. It has no line if it's about the file as a whole.
+pub data BadInput { line: Int? = none, message: Text }
+
+fn bad_line(line: Int, message: Str) -> BadInput { BadInput { line, message } }
+
+// Calls `handle` with each row's line number and its cells in the two named columns.
+fn each_row(file: [u8], first: Str, second: Str, handle: fn(Int, Str, Str) fails BadInput)
+    fails BadInput {
+  text = file.utf8() else fail BadInput { message: "the text isn't UTF-8" }
+  {
+    var reader = csv.named_reader(text, ',')
+    reader.rename_columns(name => name.trim().lower_ascii())
+    (some(first_at), some(second_at)) = (reader.names.find(first), reader.names.find(second))
+      else fail bad_line(1, "expected a header that names the columns {first} and {second}")
+
+    while reader.next() {
+      // A spreadsheet saves a blank row as commas.
+      if reader.row.all(cell => cell.is_blank()) { continue }
+      handle(reader.line, reader.row[first_at].trim(), reader.row[second_at].trim())
+    }
+  } catch csv.ParseError(e) {
+    fail bad_line(e.line, "{e.kind.message()}")
+  }
+}
+
+fn parse_stamp(text: Str) -> Stamp? {
+  // The parser would move a leap second to the next minute, which may be on the next day.
+  parsed = try zone.parse_iso8601(text.replace(":59:60", ":59:59"))
+  written = parsed.local_time()
+  if not text.bytes.any(byte => byte is 'T' | 't' | ' ') { return :date(written.date) }
+
+  reading = Seconds(written.date.at(written.time).seconds())
+  if parsed.offset is some(offset) {
+    :zoned(reading, try Offset.of(offset))
+  } else {
+    :local(reading)
+  }
+}
+
+// Reads +HH:MM or -HH:MM, with :SS if there are seconds.
+fn parse_offset(text: Str) -> Offset? {
+  digits = try (text.strip_prefix("+") else text.strip_prefix("-"))
+  if digits.has('.') { return none }
+  seconds = (try time.TimeOfDay.parse(digits)).ms_since_midnight() / 1000
+  if text.starts_with("-") { -seconds } else { seconds }
+}
+
+pub fn read_clock_table(file: [u8]) -> ClockTable {
+  var changes = List<Change>()
+  each_row(file, "from", "offset", (line, from, offset_text) => {
+    some(:zoned(reading, written_offset)) =
+      parse_stamp(from) else fail bad_line(line, "expected an instant such as 2024-03-31T01:00Z")
+    offset = parse_offset(offset_text)
+      else fail bad_line(line, "expected an offset such as +02:00 or -03:30")
+    changes.push(Change { at: reading - written_offset, offset })
+  })
+
+  if changes.is_empty() { fail BadInput { message: "the clock table has no rows" } }
+  ClockTable.of(changes) else fail BadInput { message: "two rows have the same instant" }
+}
+
+pub fn read_events(file: [u8], days: LocalDays) -> Series {
+  var sums = Totals.new()
+  each_row(file, "time", "amount", (line, time_text, amount_text) => {
+    stamp = parse_stamp(time_text)
+      else fail bad_line(line, "expected a time such as 2024-03-31T18:30Z, or a date")
+    amount = Amount.read(amount_text) else fail bad_line(
+      line,
+      "expected an amount such as 12.5, with up to 6 decimal places and within 9.2 trillion of 0",
+    )
+    day = days.day_of(stamp) catch e { fail bad_line(line, e.message) }
+    sums.add(day, amount) catch _ {
+      fail bad_line(line, "the day's total is more than 9.2 trillion from 0")
+    }
+  })
+
+  sums.series() else fail BadInput { message: "there are no events" }
+}

@@ -1,0 +1,78 @@
+const new_york = """
+  from,offset
+  2024-01-01T00:00Z,-05:00
+  2024-03-10T02:00-05:00,-04:00
+  """
+
+// Lists the days that have data, for someone in New York whose day begins at 4.
+fn totals_in(events: Str) -> Text {
+  series = read_events(events, LocalDays { clocks: read_clock_table(new_york), start: 4 })
+  var days = List<Text>()
+  for index, entry in series.totals {
+    if entry is some(total) { days.push("{series.date_at(index)}={totals.show(total)}") }
+  }
+
+  days.join(" ")
+}
+
+fn day_of(stamp: Str) -> Text { totals_in("time,amount\n{stamp},1").trim_suffix("=1") }
+
+test day_of {
+  "2024-03-09T08:59:59.999Z" => "2024-03-08"
+  "2024-03-09T09:00:00Z"     => "2024-03-09"
+  "2024-03-10T07:59:59Z"     => "2024-03-09"
+  "2024-03-10T08:00:00Z"     => "2024-03-10"
+  "2024-03-10T13:29+05:30"   => "2024-03-09"
+  "2024-03-10 03:59"         => "2024-03-09"
+  "2024-03-10 04:00"         => "2024-03-10"
+  "2024-03-10"               => "2024-03-10"
+  "20240310"                 => "2024-03-10"
+  "1969-12-31T03:59:59.5"    => "1969-12-30"
+  "2024-06-30T03:59:60"      => "2024-06-29"
+}
+
+test parse_offset {
+  "+00:00"    => some(0)
+  "+05:45"    => some(20_700)
+  "-00:30"    => some(-1800)
+  "+00:19:32" => some(1172)
+  "01:00"     => none
+  "+24:00"    => none
+  "+1"        => none
+}
+
+test "a spreadsheet's export is read" {
+  events = "\u{feff}Note, Amount ,Time\r\n\"run, long\",12.5,2024-05-02\r\n,,\r\n\r\n"
+    + "walk, 2 , 2024-05-01\r\nrefund,-0.25,2024-05-02\r\n"
+  expect totals_in(events) == "2024-05-01=2 2024-05-02=12.25"
+}
+
+fn refusal(events: Str) -> Text {
+  totals_in(events) catch e { "{e.line else 0}: {e.message}" }
+}
+
+test "a bad event is refused, with its line" {
+  expect refusal("").starts_with("1: ")
+  expect refusal("2024-05-01,1") == "1: expected a header that names the columns time and amount"
+  expect refusal("time,amount\n") == "0: there are no events"
+  expect refusal("time,amount\n\n2023-02-29,1").starts_with("3: expected a time")
+  expect refusal("time,amount\n2024-05-01,").starts_with("2: expected an amount")
+  expect refusal("time,amount\n2024-05-01,0.1234567").starts_with("2: expected an amount")
+  expect refusal("time,amount\n2024-05-01,1,200").starts_with("2: ")
+  expect refusal("time,amount\n2023-05-01T00:00Z,1")
+    == "2: the time is before the first row of the clock table"
+  expect refusal("time,amount\n2024-05-01,9e12\n2024-05-01,9e12")
+    == "3: the day's total is more than 9.2 trillion from 0"
+  expect read_events([0xff], LocalDays {}) fails BadInput { line: none, .. }
+}
+
+test "a bad clock table is refused" {
+  expect read_clock_table("from,offset") fails BadInput { line: none, .. }
+  expect read_clock_table("from,offset\n2024-01-01T00:00,+01:00") fails BadInput {
+    line: some(2),
+    ..,
+  }
+
+  expect read_clock_table("from,offset\n2024-01-01T00:00Z,CET") fails BadInput { line: some(2), .. }
+  expect read_clock_table("{new_york}\n2024-03-10T07:00Z,-03:00") fails BadInput { line: none, .. }
+}
