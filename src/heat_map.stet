@@ -1,0 +1,58 @@
+// Everything that the picture shows, before any of it is turned into SVG.
+import time { Date }
+import ./classes { ClassCount, Classes, natural_classes }
+import ./grid { Place, WeekStart, new_years_day, new_years_eve, place_of }
+import ./palette { Color, color_of }
+import ./totals { Amount, Series }
+
+pub data HeatMap { series: Series, week_start: WeekStart, classes: Classes }
+
+// At least one day has to have data.
+pub fn HeatMap.new(take series: Series, week_start: WeekStart, class_count: ClassCount) -> HeatMap {
+  classes = natural_classes(series.totals.filter_map(total => total), class_count)
+  HeatMap { series, week_start, classes }
+}
+
+pub data Cell { date: Date, place: Place, total: Amount?, color: Color }
+
+pub fn HeatMap.cells_of(self, year: time.Year) -> List<Cell> {
+  require @series.first_year <= year <= @series.last_year
+
+  // Every date of the year has a cell, and no two cells have the same date or the same place.
+  claim every date: Date {
+    if date.year == year { result.any(cell => cell.date == date) }
+  }
+
+  claim every i in 0..result.size {
+    every j in 0..i {
+      result[i].date != result[j].date and result[i].place != result[j].place
+    }
+  }
+
+  claim every cell in result {
+    cell.date.year == year
+      and @week_start.weekday_in(cell.place.row) == cell.date.weekday()
+      and cell.total == @series.totals[@series.index_of(cell.date)]
+      and cell.color == color_of(@classes, cell.total)
+  }
+
+  first = @series.index_of(new_years_day(year))
+  last = @series.index_of(new_years_eve(year))
+  cells = List.filled_by(last - first + 1, offset => @cell_at(first + offset))
+  prove every date: Date {
+    if date.year == year { cells.any(cell => cell.date == date) }
+  } by {
+    spec offset = @series.index_of(date) - first
+    prove 0 <= offset < cells.size
+    proof time.epoch_day_round_trip(date)
+    prove cells[offset].date == date
+  }
+
+  cells
+}
+
+fn HeatMap.cell_at(self, index: Int) -> Cell {
+  date = @series.date_at(index)
+  total = @series.totals[index]
+  Cell { date, place: place_of(date, @week_start), total, color: color_of(@classes, total) }
+}

@@ -1,0 +1,106 @@
+// Draws a heat map as SVG: a heading, and then a band for each year.
+import markup
+import time { Date }
+import unicode
+import ./grid { Place, Row, place_of }
+import ./heat_map { Cell, HeatMap }
+import ./palette { Color }
+import ./totals { show }
+
+// Sizes in pixels. Outlines run along the gaps between cells.
+const cell_size = 14
+const gap = 4
+const pitch = cell_size + gap
+const margin = 28
+const grid_left = margin + 32
+const width = grid_left + grid.column_count * pitch + margin
+const heading_height = 64
+const band_heading_height = 48
+const band_height = band_heading_height + 7 * pitch + 14
+
+const weekday_names: [Str; 7] = ["Mon", "Tue", "Wed", "Thu", "Fri", "Sat", "Sun"]
+
+const style: Html = """
+  <style>
+  text \{ font: 11px "Helvetica Neue", Arial, sans-serif; fill: #5c6670 }
+  .heading, .year-name \{ font-weight: bold; fill: #1c2630 }
+  .year-name \{ font-size: 17px }
+  .no-data \{ stroke: #d9dde1; stroke-width: 0.8 }
+  .zero \{ fill: none; stroke: #7c8a62; stroke-width: 1.2 }
+  .zero \{ pointer-events: none }
+  </style>
+  """
+
+data Point { x: Int, y: Int }
+
+fn center_of(place: Place) -> Point {
+  Point { x: place.column * pitch + pitch / 2, y: place.row * pitch + pitch / 2 }
+}
+
+// A day with no data is an empty frame, and a day with zero has a ring on its color.
+fn square(center: Point, color: Color, has_data: Bool, tip: Str) -> Html {
+  """
+    <rect class="{if has_data { "day" } else { "day no-data" }}" x="{center.x - cell_size / 2}" y="{center.y - cell_size / 2}" width="{cell_size}" height="{cell_size}" rx="2" fill="{color.hex()}"><title>{tip}</title></rect>
+    """
+}
+
+fn zero_ring(center: Point) -> Html {
+  "<circle class='zero' cx='{center.x}' cy='{center.y}' r='3'/>"
+}
+
+fn draw_cell(cell: Cell) -> Html {
+  center = center_of(cell.place)
+  amount = if cell.total is some(total) { show(total) } else { "no data" }
+  tip = "{weekday_names[cell.date.weekday() - 1]} {cell.date}: {amount}"
+  ring: Html = if cell.total == some(0) { zero_ring(center) } else { "" }
+  "{square(center, cell.color, cell.total is not none, tip)}{ring}\n"
+}
+
+fn weekday_label(map: HeatMap, row: Row) -> Html {
+  name = weekday_names[map.week_start.weekday_in(row) - 1]
+  "<text class='weekday' x='{margin - grid_left}' y='{row * pitch + 13}'>{name}</text>\n"
+}
+
+// A month's name begins over the first column whose top row is in that month.
+fn month_label(map: HeatMap, month: time.YearMonth) -> Html {
+  column = place_of(month.first_day(), map.week_start).slot().ceil_div(7)
+  name = time.month_names[month.month - 1].first_bytes(3)
+  "<text x='{column * pitch + gap / 2}' y='-7'>{name}</text>\n"
+}
+
+// `top` is where the band's heading begins. Inside the band, the origin is the grid's top left.
+fn draw_year(map: HeatMap, year: time.Year, top: Int) -> Html {
+  months = List.filled_by(12, index => time.YearMonth { year, month: index + 1 })
+  """
+    <g class="year" transform="translate({grid_left} {top + band_heading_height})">
+    <text class="year-name" x="{margin - grid_left}" y="-25">{year}</text>
+    {List.filled_by(7, row => weekday_label(map, row))}{months.map(month => month_label(map, month))}
+    {map.cells_of(year).map(cell => draw_cell(cell))}</g>
+
+    """
+}
+
+// A long title is set smaller, so that it stays on the page.
+fn heading(title: Str) -> Html {
+  size = min(24, (width - 2 * margin) * 3 / 2 / max(unicode.display_width(title), 1))
+  "<text class='heading' x='{margin}' y='46' style='font-size: {size}px'>{title}</text>\n"
+}
+
+pub fn draw(map: HeatMap, title: Str) -> Text {
+  var bands = List<Html>(), top = heading_height
+  for year in map.series.first_year..=map.series.last_year {
+    bands.push(draw_year(map, year, top))
+    top += band_height
+  }
+
+  height = top + margin - 14
+  picture: Html = """
+    <svg xmlns="http://www.w3.org/2000/svg" width="{width}" height="{height}" viewBox="0 0 {width} {height}">
+    <title>{title}</title>
+    {style}
+    <rect width="{width}" height="{height}" fill="#ffffff"/>
+    {heading(title)}{bands}</svg>
+
+    """
+  picture.xml()
+}
