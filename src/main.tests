@@ -75,3 +75,13 @@ test "a reader that goes away ends the tool with 141" with scenarios {
     expect process.wait_for_exit(1m) == 141
   })
 }
+
+test "each month has a stepped outline" with scenarios {
+  with_tool(() => {
+    picture = run_command("events").stdout
+    expect picture.count(`class="month"`) == 12
+
+    // February 2024 runs from a Thursday in the fifth week to a Thursday in the ninth.
+    expect picture.contains(`d="M72 54L90 54L90 0L162 0L162 72L144 72L144 126L72 126Z"`)
+  })
+}

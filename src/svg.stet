@@ -4,6 +4,7 @@ import time { Date }
 import unicode
 import ./grid { Place, Row, place_of }
 import ./heat_map { Cell, HeatMap }
+import ./outline
 import ./palette { Color }
 import ./totals { show }
 
@@ -27,7 +28,8 @@ const style: Html = """
   .year-name \{ font-size: 17px }
   .no-data \{ stroke: #d9dde1; stroke-width: 0.8 }
   .zero \{ fill: none; stroke: #7c8a62; stroke-width: 1.2 }
-  .zero \{ pointer-events: none }
+  .month \{ fill: none; stroke: #46525e; stroke-width: 1 }
+  .zero, .month \{ pointer-events: none }
   </style>
   """
 
@@ -56,16 +58,27 @@ fn draw_cell(cell: Cell) -> Html {
   "{square(center, cell.color, cell.total is not none, tip)}{ring}\n"
 }
 
+// The path around the cells from one date to another in the same year.
+fn outline_path(map: HeatMap, first: Date, last: Date) -> Text {
+  outline.around(place_of(first, map.week_start), place_of(last, map.week_start))
+    .map(polygon => "M{polygon.map(at => "{at.x * pitch} {at.y * pitch}").join("L")}Z")
+    .join("")
+}
+
 fn weekday_label(map: HeatMap, row: Row) -> Html {
   name = weekday_names[map.week_start.weekday_in(row) - 1]
   "<text class='weekday' x='{margin - grid_left}' y='{row * pitch + 13}'>{name}</text>\n"
 }
 
 // A month's name begins over the first column whose top row is in that month.
-fn month_label(map: HeatMap, month: time.YearMonth) -> Html {
+fn draw_month(map: HeatMap, month: time.YearMonth) -> Html {
   column = place_of(month.first_day(), map.week_start).slot().ceil_div(7)
   name = time.month_names[month.month - 1].first_bytes(3)
-  "<text x='{column * pitch + gap / 2}' y='-7'>{name}</text>\n"
+  """
+    <text x="{column * pitch + gap / 2}" y="-7">{name}</text>
+    <path class="month" d="{outline_path(map, month.first_day(), month.last_day())}"/>
+
+    """
 }
 
 // `top` is where the band's heading begins. Inside the band, the origin is the grid's top left.
@@ -74,7 +87,7 @@ fn draw_year(map: HeatMap, year: time.Year, top: Int) -> Html {
   """
     <g class="year" transform="translate({grid_left} {top + band_heading_height})">
     <text class="year-name" x="{margin - grid_left}" y="-25">{year}</text>
-    {List.filled_by(7, row => weekday_label(map, row))}{months.map(month => month_label(map, month))}
+    {List.filled_by(7, row => weekday_label(map, row))}{months.map(month => draw_month(map, month))}
     {map.cells_of(year).map(cell => draw_cell(cell))}</g>
 
     """
