@@ -85,3 +85,11 @@ test "each month has a stepped outline" with scenarios {
     expect picture.contains(`d="M72 54L90 54L90 0L162 0L162 72L144 72L144 126L72 126Z"`)
   })
 }
+
+test "the legend gives each class's range, and explains the empty cells" with scenarios {
+  with_tool(() => {
+    picture = run_command("events --classes 2").stdout
+    expect picture.contains(">0 to 5 (3 days)<") and picture.contains(">40 (1 day)<")
+    expect picture.contains(">No data<") and picture.contains(">Zero<")
+  })
+}

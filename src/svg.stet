@@ -1,12 +1,12 @@
-// Draws a heat map as SVG: a heading, and then a band for each year.
+// Draws a heat map as SVG: a heading, a legend, and then a band for each year.
 import markup
 import time { Date }
 import unicode
 import ./grid { Place, Row, place_of }
 import ./heat_map { Cell, HeatMap }
 import ./outline
-import ./palette { Color }
-import ./totals { show }
+import ./palette { Color, color_of }
+import ./totals { Amount, show }
 
 // Sizes in pixels. Outlines run along the gaps between cells.
 const cell_size = 14
@@ -16,6 +16,8 @@ const margin = 28
 const grid_left = margin + 32
 const width = grid_left + grid.column_count * pitch + margin
 const heading_height = 64
+const legend_line_height = 24
+const letter_width = 6  // An estimate, since the viewer chooses the font.
 const band_heading_height = 48
 const band_height = band_heading_height + 7 * pitch + 14
 
@@ -34,6 +36,8 @@ const style: Html = """
   """
 
 data Point { x: Int, y: Int }
+
+fn days_text(count: Int) -> Text { count.with_noun("day", "days").with_commas() }
 
 fn center_of(place: Place) -> Point {
   Point { x: place.column * pitch + pitch / 2, y: place.row * pitch + pitch / 2 }
@@ -93,6 +97,60 @@ fn draw_year(map: HeatMap, year: time.Year, top: Int) -> Html {
     """
 }
 
+// One entry of the legend. Its symbol is drawn around the origin.
+data Key { symbol: Html, label: Text }
+
+const origin = Point { x: 0, y: 0 }
+
+fn swatch(map: HeatMap, total: Amount?) -> Html {
+  square(origin, color_of(map.classes, total), total is not none, "")
+}
+
+fn color_keys(map: HeatMap) -> List<Key> {
+  var keys = List<Key>()
+  for class in map.classes {
+    range = if class.low == class.high {
+      show(class.low)
+    } else {
+      "{show(class.low)} to {show(class.high)}"
+    }
+
+    keys.push(Key { symbol: swatch(map, class.low), label: "{range} ({days_text(class.days)})" })
+  }
+
+  keys
+}
+
+fn mark_keys(map: HeatMap) -> List<Key> {
+  var keys: List<Key> = [Key { symbol: swatch(map, none), label: "No data" }]
+  if map.series.totals.has(some(0)) {
+    keys.push(Key { symbol: "{swatch(map, some(0))}{zero_ring(origin)}", label: "Zero" })
+  }
+
+  keys
+}
+
+// Sets the keys side by side, on as many lines as they need, and moves `top` below them.
+fn draw_keys(keys: [Key], edit top: Int) -> Html {
+  var drawn = List<Html>(), left = margin
+  for key in keys {
+    key_width = cell_size + 6 + key.label.size * letter_width
+    if left + key_width > width - margin {
+      left = margin
+      top += legend_line_height
+    }
+
+    drawn.push("""
+      <g class="key" transform="translate({left + cell_size / 2} {top + legend_line_height / 2})">{key.symbol}<text x="13" y="4">{key.label}</text></g>
+
+      """)
+    left += key_width + 12
+  }
+
+  top += legend_line_height
+  Html.join(drawn)
+}
+
 // A long title is set smaller, so that it stays on the page.
 fn heading(title: Str) -> Html {
   size = min(24, (width - 2 * margin) * 3 / 2 / max(unicode.display_width(title), 1))
@@ -100,7 +158,10 @@ fn heading(title: Str) -> Html {
 }
 
 pub fn draw(map: HeatMap, title: Str) -> Text {
-  var bands = List<Html>(), top = heading_height
+  var top = heading_height
+  colors = draw_keys(color_keys(map), edit top)
+  marks = draw_keys(mark_keys(map), edit top)
+  var bands = List<Html>()
   for year in map.series.first_year..=map.series.last_year {
     bands.push(draw_year(map, year, top))
     top += band_height
@@ -112,7 +173,7 @@ pub fn draw(map: HeatMap, title: Str) -> Text {
     <title>{title}</title>
     {style}
     <rect width="{width}" height="{height}" fill="#ffffff"/>
-    {heading(title)}{bands}</svg>
+    {heading(title)}{colors}{marks}{bands}</svg>
 
     """
   picture.xml()
