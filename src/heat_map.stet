@@ -3,14 +3,38 @@ import time { Date }
 import ./classes { ClassCount, Classes, natural_classes }
 import ./grid { Place, WeekStart, new_years_day, new_years_eve, place_of }
 import ./palette { Color, color_of }
+import ./streaks { Streak }
 import ./totals { Amount, Series }
 
-pub data HeatMap { series: Series, week_start: WeekStart, classes: Classes }
+// A streak this long is marked even if it isn't the longest. Shorter ones would only be clutter.
+pub const notable_streak_days = 5
+
+pub data HeatMap {
+  series: Series,
+  week_start: WeekStart,
+  classes: Classes,
+  longest_streak: Streak?,
+  other_streaks: List<Streak>,
+}
 
 // At least one day has to have data.
 pub fn HeatMap.new(take series: Series, week_start: WeekStart, class_count: ClassCount) -> HeatMap {
   classes = natural_classes(series.totals.filter_map(total => total), class_count)
-  HeatMap { series, week_start, classes }
+  longest_streak = streaks.longest(series.totals)
+  other_streaks = streaks.find_all(series.totals)
+    .filter(streak => streak.days() >= notable_streak_days and some(streak) != longest_streak)
+  HeatMap { series, week_start, classes, longest_streak, other_streaks }
+}
+
+// The first and last dates that each streak has in this year. The streaks have to be in order.
+pub fn HeatMap.parts_in(self, year: time.Year, in_order: [Streak]) -> List<(Date, Date)> {
+  first = @series.index_of(new_years_day(year))
+  last = @series.index_of(new_years_eve(year))
+  from = in_order.partition_point(streak => streak.last < first)
+  to = in_order.partition_point(streak => streak.first <= last)
+  in_order[from..to].map(
+    streak => (@series.date_at(max(streak.first, first)), @series.date_at(min(streak.last, last)))
+  )
 }
 
 pub data Cell { date: Date, place: Place, total: Amount?, color: Color }

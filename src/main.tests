@@ -93,3 +93,29 @@ test "the legend gives each class's range, and explains the empty cells" with sc
     expect picture.contains(">No data<") and picture.contains(">Zero<")
   })
 }
+
+// An event of 1 on each of these days.
+fn daily(first: Str, days: Int) -> Text {
+  start = time.Date.parse(first) else panic("that's a date")
+  List.filled_by(days, day => "{start.plus_days(day) else panic("that's a date")},1\n").join("")
+}
+
+test "the longest streak is outlined in both of its years, and others are threaded" with scenarios {
+  input = "time,amount\n{daily("2023-12-28", 8)}{daily("2024-01-12", 5)}{daily("2024-02-01", 4)}"
+  with_tool(() => {
+    picture = run_command("", input: input).stdout
+    expect picture.contains("Longest streak: 8 days, 2023-12-28 to 2024-01-04")
+    expect paths(picture, "longest") == ["M936 54L954 54L954 126L936 126Z", "M0 0L18 0L18 72L0 72Z"]
+    expect paths(picture, "streak") == ["M27 81V126M45 0V27"]
+  })
+}
+
+// The `d` of each path of this class in the years' bands, which follow the legend.
+fn paths(picture: Str, class: Str) -> List<Text> {
+  bands = picture.cut_text(`<g class="year"`).1 else panic("there's a year")
+  bands.replace("'", "\"")
+    .lines()
+    .filter_map(
+      line => line.cut_text("<path class=\"{class}\" d=\"").1.map(rest => Text(rest.cut('"').0))
+    )
+}

@@ -29,9 +29,12 @@ const style: Html = """
   .heading, .year-name \{ font-weight: bold; fill: #1c2630 }
   .year-name \{ font-size: 17px }
   .no-data \{ stroke: #d9dde1; stroke-width: 0.8 }
-  .zero \{ fill: none; stroke: #7c8a62; stroke-width: 1.2 }
+  .zero \{ fill: #ffffff; stroke: #5c6670; stroke-width: 1.2 }
   .month \{ fill: none; stroke: #46525e; stroke-width: 1 }
-  .zero, .month \{ pointer-events: none }
+  .streak, .longest \{ fill: none; stroke: #e8491d; stroke-linejoin: round }
+  .streak \{ stroke-width: 5 }
+  .longest \{ stroke-width: 3 }
+  .zero, .month, .streak, .longest \{ pointer-events: none }
   </style>
   """
 
@@ -85,14 +88,37 @@ fn draw_month(map: HeatMap, month: time.YearMonth) -> Html {
     """
 }
 
+// A thread that runs behind a streak's cells, so that they look like beads on a string. Where the
+// streak goes on into another week, the thread runs to the edge of the grid.
+fn draw_thread(map: HeatMap, first: Date, last: Date) -> Html {
+  from = place_of(first, map.week_start)
+  to = place_of(last, map.week_start)
+  var path = ""
+  for column in from.column..=to.column {
+    top = if column == from.column { center_of(from).y } else { 0 }
+    bottom = if column == to.column { center_of(to).y } else { 7 * pitch }
+    path.add("M{column * pitch + pitch / 2} {top}V{bottom}")
+  }
+
+  "<path class='streak' d='{path}'/>\n"
+}
+
+fn draw_longest_streak(map: HeatMap, year: time.Year) -> List<Html> {
+  streak = map.longest_streak else return []
+  map.parts_in(year, [streak])
+    .map(((first, last)) => "<path class='longest' d='{outline_path(map, first, last)}'/>\n")
+}
+
 // `top` is where the band's heading begins. Inside the band, the origin is the grid's top left.
 fn draw_year(map: HeatMap, year: time.Year, top: Int) -> Html {
   months = List.filled_by(12, index => time.YearMonth { year, month: index + 1 })
+  threads =
+    map.parts_in(year, map.other_streaks).map(((first, last)) => draw_thread(map, first, last))
   """
     <g class="year" transform="translate({grid_left} {top + band_heading_height})">
     <text class="year-name" x="{margin - grid_left}" y="-25">{year}</text>
     {List.filled_by(7, row => weekday_label(map, row))}{months.map(month => draw_month(map, month))}
-    {map.cells_of(year).map(cell => draw_cell(cell))}</g>
+    {threads}{map.cells_of(year).map(cell => draw_cell(cell))}{draw_longest_streak(map, year)}</g>
 
     """
 }
@@ -125,6 +151,21 @@ fn mark_keys(map: HeatMap) -> List<Key> {
   var keys: List<Key> = [Key { symbol: swatch(map, none), label: "No data" }]
   if map.series.totals.has(some(0)) {
     keys.push(Key { symbol: "{swatch(map, some(0))}{zero_ring(origin)}", label: "Zero" })
+  }
+
+  if not map.other_streaks.is_empty() {
+    keys.push(Key {
+      symbol: "<path class='streak' d='M0 -11V11'/>{swatch(map, map.classes[0].high)}",
+      label: "Streak of {heat_map.notable_streak_days} days or more",
+    })
+  }
+
+  if map.longest_streak is some(streak) {
+    dates = "{map.series.date_at(streak.first)} to {map.series.date_at(streak.last)}"
+    keys.push(Key {
+      symbol: "<path class='longest' d='M-6 -6H6V6H-6Z'/>",
+      label: "Longest streak: {days_text(streak.days())}, {dates}",
+    })
   }
 
   keys
@@ -161,6 +202,7 @@ pub fn draw(map: HeatMap, title: Str) -> Text {
   var top = heading_height
   colors = draw_keys(color_keys(map), edit top)
   marks = draw_keys(mark_keys(map), edit top)
+  top += legend_line_height / 2
   var bands = List<Html>()
   for year in map.series.first_year..=map.series.last_year {
     bands.push(draw_year(map, year, top))
