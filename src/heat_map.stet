@@ -3,6 +3,7 @@ import time { Date }
 import ./classes { ClassCount, Classes, natural_classes }
 import ./grid { Place, WeekStart, new_years_day, new_years_eve, place_of }
 import ./palette { Color, color_of }
+import ./records
 import ./streaks { Streak }
 import ./totals { Amount, Series }
 
@@ -15,7 +16,9 @@ pub data HeatMap {
   classes: Classes,
   longest_streak: Streak?,
   other_streaks: List<Streak>,
-}
+  is_record: List<Bool>,  // for each day of the series
+  best_day: Int?,         // the last to set a record
+} where is_record.size == series.totals.size
 
 // At least one day has to have data.
 pub fn HeatMap.new(take series: Series, week_start: WeekStart, class_count: ClassCount) -> HeatMap {
@@ -23,7 +26,9 @@ pub fn HeatMap.new(take series: Series, week_start: WeekStart, class_count: Clas
   longest_streak = streaks.longest(series.totals)
   other_streaks = streaks.find_all(series.totals)
     .filter(streak => streak.days() >= notable_streak_days and some(streak) != longest_streak)
-  HeatMap { series, week_start, classes, longest_streak, other_streaks }
+  is_record = records.mark(series.totals)
+  best_day = is_record.find_last_where(is_set => is_set)
+  HeatMap { series, week_start, classes, longest_streak, other_streaks, is_record, best_day }
 }
 
 // The first and last dates that each streak has in this year. The streaks have to be in order.
@@ -37,7 +42,10 @@ pub fn HeatMap.parts_in(self, year: time.Year, in_order: [Streak]) -> List<(Date
   )
 }
 
-pub data Cell { date: Date, place: Place, total: Amount?, color: Color }
+// Whether a day set a record, and whether that still stands.
+pub type Honor = ordinary | past_record | best_day
+
+pub data Cell { date: Date, place: Place, total: Amount?, color: Color, honor: Honor }
 
 pub fn HeatMap.cells_of(self, year: time.Year) -> List<Cell> {
   require @series.first_year <= year <= @series.last_year
@@ -78,5 +86,13 @@ pub fn HeatMap.cells_of(self, year: time.Year) -> List<Cell> {
 fn HeatMap.cell_at(self, index: Int) -> Cell {
   date = @series.date_at(index)
   total = @series.totals[index]
-  Cell { date, place: place_of(date, @week_start), total, color: color_of(@classes, total) }
+  honor: Honor = if some(index) == @best_day {
+    :best_day
+  } else if @is_record[index] {
+    :past_record
+  } else {
+    :ordinary
+  }
+
+  Cell { date, place: place_of(date, @week_start), total, color: color_of(@classes, total), honor }
 }

@@ -119,3 +119,21 @@ fn paths(picture: Str, class: Str) -> List<Text> {
       line => line.cut_text("<path class=\"{class}\" d=\"").1.map(rest => Text(rest.cut('"').0))
     )
 }
+
+test "records get diamonds, and the one that stands gets a star" with scenarios {
+  input = "time,amount\n2024-01-01,3\n2024-01-02,3\n2024-01-03,1200.5\n2024-01-04,1200.5"
+  with_tool(() => {
+    picture = run_command("", input: input).stdout
+    expect picture.contains("Best day: 1,200.5 on 2024-01-03")
+    expect paths(picture, "record").map(path => Text(path.cut('l').0)) == ["M9 5"]
+    expect paths(picture, "best").map(path => Text(path.cut('l').0)) == ["M9 38"]
+  })
+}
+
+test "with nothing above zero, there's no streak and no record" with scenarios {
+  with_tool(() => {
+    picture = run_command("", input: "time,amount\n2024-01-01,0\n2024-01-02,-3").stdout
+    expect picture.contains("Tue 2024-01-02: -3<")
+    expect not picture.contains("Longest streak") and not picture.contains("Best day")
+  })
+}

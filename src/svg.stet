@@ -34,7 +34,8 @@ const style: Html = """
   .streak, .longest \{ fill: none; stroke: #e8491d; stroke-linejoin: round }
   .streak \{ stroke-width: 5 }
   .longest \{ stroke-width: 3 }
-  .zero, .month, .streak, .longest \{ pointer-events: none }
+  .record, .best \{ fill: #ffd23f; stroke: #4a3400; stroke-width: 0.7; stroke-linejoin: round }
+  .zero, .month, .streak, .longest, .record, .best \{ pointer-events: none }
   </style>
   """
 
@@ -57,12 +58,26 @@ fn zero_ring(center: Point) -> Html {
   "<circle class='zero' cx='{center.x}' cy='{center.y}' r='3'/>"
 }
 
+fn diamond(center: Point) -> Html {
+  "<path class='record' d='M{center.x} {center.y - 4}l4 4l-4 4l-4 -4Z'/>"
+}
+
+fn star(center: Point) -> Html {
+  edges = "l2 4.6l5 .4l-3.8 3.3l1.1 4.9l-4.3 -2.6l-4.3 2.6l1.1 -4.9l-3.8 -3.3l5 -.4"
+  "<path class='best' d='M{center.x} {center.y - 7}{edges}Z'/>"
+}
+
 fn draw_cell(cell: Cell) -> Html {
   center = center_of(cell.place)
   amount = if cell.total is some(total) { show(total) } else { "no data" }
   tip = "{weekday_names[cell.date.weekday() - 1]} {cell.date}: {amount}"
-  ring: Html = if cell.total == some(0) { zero_ring(center) } else { "" }
-  "{square(center, cell.color, cell.total is not none, tip)}{ring}\n"
+  mark: Html = match cell.honor {
+    :best_day => star(center)
+    :past_record => diamond(center)
+    :ordinary => if cell.total == some(0) { zero_ring(center) } else { "" }
+  }
+
+  "{square(center, cell.color, cell.total is not none, tip)}{mark}\n"
 }
 
 // The path around the cells from one date to another in the same year.
@@ -151,6 +166,18 @@ fn mark_keys(map: HeatMap) -> List<Key> {
   var keys: List<Key> = [Key { symbol: swatch(map, none), label: "No data" }]
   if map.series.totals.has(some(0)) {
     keys.push(Key { symbol: "{swatch(map, some(0))}{zero_ring(origin)}", label: "Zero" })
+  }
+
+  if map.best_day is some(day) {
+    if map.is_record[..day].has(true) {
+      keys.push(Key { symbol: diamond(origin), label: "Record at the time" })
+    }
+
+    total = map.series.totals[day] else panic("a record day has a total")
+    keys.push(Key {
+      symbol: star(origin),
+      label: "Best day: {show(total)} on {map.series.date_at(day)}",
+    })
   }
 
   if not map.other_streaks.is_empty() {
