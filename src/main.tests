@@ -137,3 +137,83 @@ test "with nothing above zero, there's no streak and no record" with scenarios {
     expect not picture.contains("Longest streak") and not picture.contains("Best day")
   })
 }
+
+type Around = Int where 0 <= it < 240  // half hours since midnight UTC on December 29
+type Tenths = Int where -10 <= it <= 30
+type Events = List<(Around, Tenths)> where 1 <= it.size <= 12
+type StartYear = Int where 1895 <= it <= 2105
+
+fn attribute(element: Str, name: Str) -> Str {
+  (element.cut_text(" {name}=\"").1 else panic("it has no {name}")).cut('"').0
+}
+
+fn number(text: Str) -> Int { text.to_int() else panic("{text} isn't a number") }
+
+// The model walks through the calendar a day at a time, with its own month lengths and weekdays.
+test "the drawn cells match a simple model" (
+  year: StartYear,
+  happenings: Events,
+  start_hour: time.Hour,
+  week_start: WeekStart,
+) with scenarios {
+  set_time_limit(120s)
+
+  // The clock jumps from 3:30 behind UTC to 5:00 ahead, at noon UTC on December 31.
+  clock_table = "from,offset\n1800-01-01T00:00Z,-03:30\n{year}-12-31T12:00Z,+05:00"
+  dates = [27, 28, 29, 30, 31].map(day => "{year}-12-{day}")
+    + [1, 2, 3].map(day => "{year + 1}-01-0{day}")
+  var input = "time,amount\n{year}-06-01,0\n{year + 1}-06-01,0\n"
+  var sums = Map.of_pairs([("{year}-06-01", 0), ("{year + 1}-06-01", 0)])
+  for (at, tenths) in happenings {
+    input.add(
+      "{dates[2 + at / 48]}T{(at % 48 / 2).zero_pad(2)}:{at % 2 * 3}0Z,{F64(tenths) / 10}\n"
+    )
+    local = 96 + at + (if at < 120 { -7 } else { 10 }) - 2 * start_hour
+    sums.get_or_insert(dates[local / 48], 0) += tenths
+  }
+
+  scenarios.run(main, autostart: false, files: [("clocks", clock_table)], () => {
+    options = "--clocks clocks --day-start {start_hour} --week-start {week_start.name} --classes 3"
+    bands = run_command(options, input: input).stdout
+      .split_text(`<g class="year"`)
+      .map(part => Text(part))
+    expect bands.size == 3
+
+    var names = copy ["Mon", "Tue", "Wed", "Thu", "Fri", "Sat", "Sun"][..]
+    if week_start is :sunday { names = ["Sun", "Mon", "Tue", "Wed", "Thu", "Fri", "Sat"] }
+    var colors = List<(Int, Text)>()
+    for band_year in year..=year + 1 {
+      lines = bands[1 + band_year - year].lines()
+      expect lines
+          .filter(line => line.contains("'weekday'"))
+          .map(line => Text(line.last_bytes(10).first_bytes(3)))
+        == names.map(name => Text(name))
+
+      // January 1 of the year 1 was a Monday.
+      past = band_year - 1
+      var slot = (past + past / 4 - past / 100 + past / 400 + Int(week_start is :sunday)) % 7
+      is_leap = band_year % 4 == 0 and (band_year % 100 != 0 or band_year % 400 == 0)
+      var cells = lines.filter(line => line.starts_with("<rect")).reversed()
+      for month, length in [31, 28 + Int(is_leap), 31, 30, 31, 30, 31, 31, 30, 31, 30, 31] {
+        for day in 1..=length {
+          cell = cells.pop() else panic("a date has no cell")
+          date = "{band_year}-{(month + 1).zero_pad(2)}-{day.zero_pad(2)}"
+          total = sums.get(date).map(tenths => "{F64(tenths) / 10}") else "no data"
+          expect cell.contains("<title>{names[slot % 7]} {date}: {total}</title>")
+          expect number(attribute(cell, "x")) == slot / 7 * 18 + 2
+          expect number(attribute(cell, "y")) == slot % 7 * 18 + 2
+          expect (attribute(cell, "fill") == "#ffffff") == (total == "no data")
+          expect cell.contains("'zero'") == (total == "0")
+          if sums.get(date) is some(tenths) { colors.push((tenths, attribute(cell, "fill"))) }
+          slot += 1
+        }
+      }
+
+      expect cells.is_empty()
+    }
+
+    // Every channel falls along the ramp, so a darker color's text sorts first.
+    expect colors.all(a => colors.all(b => a.0 > b.0 or a.1 >= b.1))
+    expect Set.of(colors.map(color => color.1)).size == min(3, Set.of(sums.values()).size)
+  })
+}

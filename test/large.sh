@@ -1,0 +1,18 @@
+#!/bin/sh
+# A million events over a century, in which nearly every day has a different total.
+set -eu
+
+awk 'BEGIN {
+  print "time,amount"
+  for (i = 0; i < 1000000; i++)
+    printf "%d-%02d-%02dT%02d:30:00Z,%d.%02d\n",
+      1950 + i % 100, 1 + int(i / 100) % 12, 1 + int(i / 1200) % 28, 6 + i % 11, i * 7919 % 10007, i % 97
+}' > events.csv
+printf 'from,offset\n1949-01-01T00:00Z,+01:00\n2000-01-01T00:00Z,-03:30\n' > clocks.csv
+
+"$PROGRAM" events.csv --clocks clocks.csv --classes 9 --out century.svg
+
+# The years 1950 to 2049 have 25 leap days, and the events cover 28 days of each month.
+test "$(grep -c '^<rect class="day' century.svg)" = 36525
+test "$(grep -c '^<rect class="day"' century.svg)" = 33600
+test "$(grep '^<rect class="day"' century.svg | grep -o 'fill="#[0-9a-f]*"' | sort -u | wc -l)" -eq 9
