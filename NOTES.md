@@ -23,3 +23,7 @@
 - A blank amount is an error, and not a zero. So is a file with no events.
 - A leap second belongs to the minute that it ends.
 - Two rows of the clock table can't have the same instant.
+- Zero is classed and colored like any other total. Days with no data are in no class.
+- One set of classes covers all the years, and streaks and records carry on from year to year.
+- Years are drawn whole, oldest first, including any in between that have no events.
+- The first day above zero is a record, and a single day can be the longest streak.
