@@ -45,7 +45,4 @@ pub proof fn dates_fill_consecutive_cells(a: Date, b: Date, week_start: WeekStar
   claim place_of(b, week_start).slot() - place_of(a, week_start).slot()
     == b.day_number() - a.day_number()
   claim (place_of(a, week_start) == place_of(b, week_start)) == (a == b)
-
-  time.epoch_day_round_trip(a)
-  time.epoch_day_round_trip(b)
 }

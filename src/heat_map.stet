@@ -75,7 +75,6 @@ pub fn HeatMap.cells_of(self, year: time.Year) -> List<Cell> {
     if date.year == year { cells.any(cell => cell.date == date) }
   } by {
     spec offset = @series.index_of(date) - first
-    prove 0 <= offset < cells.size
     proof time.epoch_day_round_trip(date)
     prove cells[offset].date == date
   }

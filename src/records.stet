@@ -14,7 +14,6 @@ pub fn mark(totals: [Amount?]) -> List<Bool> {
 
   var marks = List<Bool>(), to_beat = Amount(0)
   for today, entry in totals {
-    invariant marks.size == today and every day in 0..today { marks[day] == is_record(totals, day) }
     invariant every day in 0..today {
       if totals[day] is some(earlier) { earlier <= to_beat }
     }

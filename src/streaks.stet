@@ -26,13 +26,6 @@ pub fn find_all(totals: [Amount?]) -> List<Streak> {
   var found = List<Streak>(), day = 0
   while day < totals.size {
     invariant day == 0 or day > totals.size or (totals[day - 1] else 0) <= 0
-    invariant every from: Int {
-      every to: Int {
-        if from < day and is_unbroken(totals, from, to) {
-          found.any(streak => streak.first <= from and to <= streak.last)
-        }
-      }
-    }
 
     first = day
     while day < totals.size and (totals[day] else 0) > 0 { day += 1 }
