@@ -68,6 +68,7 @@ These are about the calendar that the program works out, before it's written as 
 - Reading the CSV files and the command line, and saving the picture whole or not at all.
 - Which of two equally long streaks wins, splitting a streak at New Year, and giving each record
   its diamond or star.
+- The code that hands each part's results to the next.
 - The SVG itself. Its cells' dates, places, totals and colors are compared with a simple model.
 
 Other indexes and arithmetic are checked at run time.

@@ -34,6 +34,9 @@ pub data Series { first_year: time.Year, last_year: time.Year, totals: List<Amou
       == new_years_eve(last_year).day_number() - new_years_day(first_year).day_number() + 1
 
 pub fn Series.index_of(self, date: Date) -> Int {
+  // This ties a date to the entry that `Totals.series` gives it.
+  claim new_years_day(@first_year).day_number() + result == date.day_number()
+
   date.day_number() - new_years_day(@first_year).day_number()
 }
 
