@@ -30,13 +30,22 @@ fn each_row(file: [u8], first: Str, second: Str, handle: fn(Int, Str, Str) fails
   }
 }
 
-fn parse_stamp(text: Str) -> Stamp? {
-  // The parser would move a leap second to the next minute, which may be on the next day.
-  parsed = try zone.parse_iso8601(text.replace(":59:60", ":59:59"))
-  written = parsed.local_time()
-  if not text.bytes.any(byte => byte is 'T' | 't' | ' ') { return :date(written.date) }
+const date_end = ascii_set("Tt ")
+const clock_bytes = ascii_set("0123456789:")
 
-  reading = Seconds(written.date.at(written.time).seconds())
+fn parse_stamp(text: Str) -> Stamp? {
+  parsed = try zone.parse_iso8601(text)
+  written = parsed.local_time()
+  separator = text.find_in(date_end) else return :date(written.date)
+  clock = text[separator + 1..text.skip(separator + 1, clock_bytes)]
+  var reading = Seconds(written.date.at(written.time).seconds())
+
+  // The parser moves a leap second to the next minute, which may be on the next day.
+  if clock.ends_with("60") { reading -= 1 }
+
+  // It has no year 10000, so it holds 9999-12-31T24:00 back in the second before.
+  if clock.starts_with("24") and written.time.hour == 23 { reading += 1 }
+
   if parsed.offset is some(offset) {
     :zoned(reading, try Offset.of(offset))
   } else {

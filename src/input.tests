@@ -31,6 +31,22 @@ test day_of {
   "2024-06-30T03:59:60"      => "2024-06-29"
 }
 
+// The day begins at 08:00 UTC, so each of these is the last second of June 29, or the one after.
+test "a leap second stays in the minute that it ends, however it's written" {
+  expect day_of(each("20240630T035960", "20240630T075960Z", "2024-06-30t07:59:60.5z"))
+    == "2024-06-29"
+  expect day_of(each("2024-06-30T13:29:60+05:30", "20240630T134460+0545")) == "2024-06-29"
+  expect day_of(each("20240630T14+0600", "2024-06-30T08:00:00.60Z")) == "2024-06-30"
+}
+
+test "24:00 begins the next date, even if the calendar has none" {
+  expect parse_stamp("2024-02-29T24:00") == parse_stamp("2024-03-01T00:00")
+  expect read_events("time,amount\n9999-12-31T24:00,1", LocalDays {}) fails BadInput {
+    line: some(2),
+    ..,
+  }
+}
+
 test parse_offset {
   "+00:00"    => some(0)
   "+05:45"    => some(20_700)
