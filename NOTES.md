@@ -20,6 +20,7 @@
 
 ## Other rules
 - Column names ignore case and spaces around them. Other columns and blank rows are ignored.
+- A column that's read can't be named twice, and every row has as many cells as the header.
 - A blank amount is an error, and not a zero. So is a file with no events.
 - A leap second belongs to the minute that it ends.
 - Two rows of the clock table can't have the same instant.

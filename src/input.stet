@@ -10,19 +10,38 @@ pub data BadInput { line: Int? = none, message: Text }
 
 fn bad_line(line: Int, message: Str) -> BadInput { BadInput { line, message } }
 
-// Calls `handle` with each row's line number and its cells in the two named columns.
+// Moves to the next row that isn't blank. A spreadsheet saves a blank row as commas.
+fn next_filled_row(edit reader: csv.Reader) -> Bool {
+  while reader.next() {
+    if reader.row.any(cell => not cell.is_blank()) { return true }
+  }
+
+  false
+}
+
+// Calls `handle` with each row's line number and its cells in the two named columns. A named reader
+// wouldn't do, since it also refuses a blank row of another width, or two other columns of one
+// name.
 fn each_row(file: [u8], first: Str, second: Str, handle: fn(Int, Str, Str) fails BadInput)
     fails BadInput {
   text = file.utf8() else fail BadInput { message: "the text isn't UTF-8" }
   {
-    var reader = csv.named_reader(text, ',')
-    reader.rename_columns(name => name.trim().lower_ascii())
-    (some(first_at), some(second_at)) = (reader.names.find(first), reader.names.find(second))
-      else fail bad_line(1, "expected a header that names the columns {first} and {second}")
+    var reader = csv.reader(text, ',')
+    _ = next_filled_row(edit reader)
+    names = reader.row.map(name => name.trim().lower_ascii())
+    (some(first_at), some(second_at)) = (names.find(first), names.find(second)) else fail bad_line(
+      reader.line,
+      "expected a header that names the columns {first} and {second}",
+    )
+    if names.count(name => name == first or name == second) > 2 {
+      fail bad_line(reader.line, "two columns have the same name")
+    }
 
-    while reader.next() {
-      // A spreadsheet saves a blank row as commas.
-      if reader.row.all(cell => cell.is_blank()) { continue }
+    while next_filled_row(edit reader) {
+      if reader.row.size != names.size {
+        fail bad_line(reader.line, "a row has a different number of cells than the header")
+      }
+
       handle(reader.line, reader.row[first_at].trim(), reader.row[second_at].trim())
     }
   } catch csv.ParseError(e) {

@@ -63,6 +63,15 @@ test "a spreadsheet's export is read" {
   expect totals_in(events) == "2024-05-01=2 2024-05-02=12.25"
 }
 
+test "blank rows are ignored, wherever they are and however many cells they have" {
+  blank = each("", "  ", ",", ",,,", "\t, ")
+  expect totals_in("{blank}\ntime,amount\n{blank}\n2024-05-01,1\n{blank}") == "2024-05-01=1"
+}
+
+test "other columns are ignored, even if they share a name" {
+  expect totals_in("note,time,Note,amount\na,2024-05-01,b,1") == "2024-05-01=1"
+}
+
 fn refusal(events: Str) -> Text {
   totals_in(events) catch e { "{e.line else 0}: {e.message}" }
 }
@@ -70,6 +79,9 @@ fn refusal(events: Str) -> Text {
 test "a bad event is refused, with its line" {
   expect refusal("").starts_with("1: ")
   expect refusal("2024-05-01,1") == "1: expected a header that names the columns time and amount"
+  expect refusal("time,amount,Amount\n2024-05-01,1,2") == "1: two columns have the same name"
+  expect refusal("time,time,amount\n2024-05-01,2024-05-02,1").starts_with("1: two columns")
+  expect refusal("time,note,amount\n2024-05-01,1").starts_with("2: a row has a different number")
   expect refusal("time,amount\n") == "0: there are no events"
   expect refusal("time,amount\n\n2023-02-29,1").starts_with("3: expected a time")
   expect refusal("time,amount\n2024-05-01,").starts_with("2: expected an amount")
