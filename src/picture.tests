@@ -36,11 +36,87 @@ pub fn Element.end(self) -> Point {
   Point { x: @start().x + number(@get("width")), y: @start().y + number(@get("height")) }
 }
 
+// The center of a square or a ring.
+pub fn Element.center(self) -> Point {
+  if @tag == "circle" {
+    return @on_page(Point { x: number(@get("cx")), y: number(@get("cy")) })
+  }
+
+  Point { x: (@start().x + @end().x) / 2, y: (@start().y + @end().y) / 2 }
+}
+
+// Where a path begins, which is the top point of a diamond or a star.
+pub fn Element.tip(self) -> Point { @on_page(pair(@get("d").trim_prefix("M").cut('l').0)) }
+
+pub data Line { from: Point, to: Point }
+
+// The straight lines of an outline or a thread.
+pub fn Element.lines(self) -> List<Line> {
+  var lines = List<Line>()
+  for part in @get("d").trim_prefix("M").split('M') {
+    if part.cut('V') is (start, some(y)) {
+      from = pair(start)
+      lines.push(Line { from: @on_page(from), to: @on_page(Point { ..from, y: number(y) }) })
+    } else {
+      closed = part.strip_suffix("Z") else panic("{part} isn't closed")
+      corners = closed.split('L').map(corner => @on_page(pair(corner)))
+      for i, from in corners {
+        lines.push(Line { from, to: corners[(i + 1) % corners.size] })
+      }
+    }
+  }
+
+  lines
+}
+
 // The date in a cell's tooltip, such as "Thu 2024-02-29: 12.5".
 pub fn Element.date(self) -> Date { Date.parse(@text[4..14]) else panic("{@text} has no date") }
 
 pub fn Group.all_of(self, class: Str) -> List<Element> {
   @elements.filter(element => element.has_class(class))
+}
+
+// The dates whose cells are inside an outline, which mustn't cut through any cell.
+pub fn Group.dates_inside(self, outline: Element) -> List<Date> {
+  sides = outline.lines()
+  var dates = List<Date>()
+  for cell in @all_of("day") {
+    is_inside = encloses(sides, cell.start())
+    expect encloses(sides, cell.end()) == is_inside
+    if is_inside { dates.push(cell.date()) }
+  }
+
+  dates
+}
+
+fn encloses(sides: [Line], point: Point) -> Bool {
+  sides.count(side => side.from.x > point.x and (side.from.y < point.y) != (side.to.y < point.y))
+      % 2
+    == 1
+}
+
+// The dates whose cells have a thread behind their centers.
+pub fn Group.dates_along(self, thread: Element) -> List<Date> {
+  lines = thread.lines()
+  @all_of("day").filter_map(cell => {
+    center = cell.center()
+    if lines.any(line => line.from.x == center.x and line.from.y <= center.y <= line.to.y) {
+      some(cell.date())
+    } else {
+      none
+    }
+  })
+}
+
+// The date whose cell a ring, a diamond or a star is on.
+pub fn Group.date_under(self, mark: Element) -> Date {
+  point = if mark.tag == "circle" { mark.center() } else { mark.tip() }
+  cell = @elements.first_where(
+    cell => cell.has_class("day")
+      and cell.center().x == point.x
+      and cell.start().y <= point.y <= cell.end().y
+  ) else panic("a mark isn't on a cell")
+  cell.date()
 }
 
 pub fn Picture.all_of(self, class: Str) -> List<Group> {
@@ -95,4 +171,11 @@ pub fn read(svg: Str) -> Picture {
 
   expect open.is_empty()
   picture
+}
+
+// The text of each key in the legend.
+pub fn Picture.labels(self) -> List<Text> {
+  @all_of("key")
+    .flat_map(key => key.elements.filter(element => element.tag == "text"))
+    .map(label => label.text)
 }

@@ -3,7 +3,7 @@ import ./classes { ClassCount }
 import ./clocks { LocalDays }
 import ./grid { WeekStart }
 import ./input
-import ./picture { Element, Picture }
+import ./picture { Element, Group, Picture }
 
 fn date(year: Int, month: Int, day: Int) -> Date {
   Date.of(year, month, day) else panic("that's a date")
@@ -84,4 +84,109 @@ test "each weekday's name is beside its cells, and each month's is over its firs
     expect below.all(cell => cell.date().month == index + 1)
     expect 0 < below[0].start().y - label.start().y <= text_height
   }
+}
+
+test "each month's outline encloses its own days and no others" {
+  week_start = each(WeekStart.all)
+  band = drawn([(date(each(every_kind_of_year), 6, 1), 1)], week_start).all_of("year")[0]
+  dates = band.all_of("day").map(cell => cell.date())
+  expect band.all_of("month").map(outline => band.dates_inside(outline))
+    == List.filled_by(12, index => dates.filter(day => day.month == index + 1))
+}
+
+fn plus(day: Date, days: Int) -> Date { day.plus_days(days) else panic("that's a date") }
+
+// The dates that each outline or thread of this class marks, from the top band down.
+fn streaks_marked(page: Picture, class: Str) -> List<List<Date>> {
+  page.all_of("year").flat_map(band => band.all_of(class)
+    .map(path => if class == "longest" { band.dates_inside(path) } else { band.dates_along(path) }))
+}
+
+fn dates_marked(page: Picture, class: Str) -> List<Date> {
+  page.all_of("year").flat_map(band => band.all_of(class).map(mark => band.date_under(mark)))
+}
+
+fn split_by_year(dates: [Date]) -> List<List<Date>> {
+  dates.chunks_by(day => day.year).map(part => copy part)
+}
+
+// The model reads the rules straight off the events, which are in order and have one date each.
+fn expect_right_marks(events: [(Date, Int)], week_start: WeekStart) {
+  var runs = List<List<Date>>(), records = List<(Date, Int)>()
+  for index, (day, amount) in events {
+    if amount <= 0 { continue }
+    if runs.is_empty() or runs.last()?.last() != day.plus_days(-1) { runs.push([]) }
+    runs[runs.size - 1].push(day)
+    if events[..index].all(earlier => earlier.1 < amount) { records.push((day, amount)) }
+  }
+
+  longest = runs.first_where(run => runs.all(other => other.size <= run.size)) else []
+  others = runs.filter(run => run.size >= 5 and run != longest)
+  best = records.pop()
+  zeros = events.filter(event => event.1 == 0).map(event => event.0)
+
+  page = drawn(events, week_start)
+  expect streaks_marked(page, "longest") == split_by_year(longest)
+  expect streaks_marked(page, "streak") == others.flat_map(run => split_by_year(run))
+  expect dates_marked(page, "record") == records.map(record => record.0)
+  expect dates_marked(page, "best") == if best is some((day, _)) { [day] } else { [] }
+  expect dates_marked(page, "zero") == zeros
+
+  var labels: List<Text> = ["No data"]
+  if not zeros.is_empty() { labels.push("Zero") }
+  if not records.is_empty() { labels.push("Record at the time") }
+  if best is some((day, amount)) { labels.push("Best day: {amount} on {day}") }
+  if not others.is_empty() { labels.push("Streak of 5 days or more") }
+  if longest.first() is some(first) {
+    days = if longest.size == 1 { "1 day" } else { "{longest.size} days" }
+    labels.push("Longest streak: {days}, {first} to {plus(first, longest.size - 1)}")
+  }
+
+  expect page.labels().filter(label => not label.ends_with(")")) == labels
+}
+
+fn repeated(first: Date, days: Int, amount: Int) -> List<(Date, Int)> {
+  List.filled_by(days, day => (plus(first, day), amount))
+}
+
+test "a streak at New Year is marked on every one of its days, even if a year has just one" {
+  // Its five days begin anywhere from December 26 to January 2. A longer one makes it a thread.
+  streak = repeated(plus(date(2022, 12, 26), each(0..8)), 5, 1)
+  summer = repeated(date(2023, 7, 1), each(1, 6), 2)
+  expect_right_marks([(date(2022, 1, 1), 0)] + streak + summer, each(WeekStart.all))
+}
+
+test "a streak can fill a year, or be the calendar's first or last day" {
+  week_start = each(WeekStart.all)
+  expect_right_marks(repeated(date(2011, 12, 31), 368, 1), week_start)
+  expect_right_marks(
+    repeated(date(2011, 12, 31), 368, 1) + repeated(date(2013, 1, 3), 369, 2),
+    week_start,
+  )
+  expect_right_marks([(date(0, 1, 1), 1)], week_start)
+  expect_right_marks([(date(9999, 12, 31), 1)], week_start)
+}
+
+// Some days in a row that have the same total, or no data.
+data Spell { days: SpellDays, total: SmallTotal? }
+
+type SpellDays = Int where 1 <= it <= 9
+type SmallTotal = Int where -1 <= it <= 4
+type Spells = List<Spell> where it.size <= 12
+type StartYear = Int where 1995 <= it <= 2030
+type DecemberDay = Int where 1 <= it <= 31
+
+test "the streaks, records and zeros that are marked match a simple model" (
+  year: StartYear,
+  day: DecemberDay,
+  spells: Spells,
+  week_start: WeekStart,
+) {
+  var events: List<(Date, Int)> = [(date(year, 6, 1), -1)], next = date(year, 12, day)
+  for spell in spells {
+    if spell.total is some(total) { events += repeated(next, spell.days, total) }
+    next = plus(next, spell.days)
+  }
+
+  expect_right_marks(events, week_start)
 }
