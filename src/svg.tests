@@ -190,3 +190,126 @@ test "the streaks, records and zeros that are marked match a simple model" (
 
   expect_right_marks(events, week_start)
 }
+
+type Total = Int where -9 <= it <= 20
+type Repeats = Int where 1 <= it <= 5
+type Tallies = List<(Total, Repeats)> where 1 <= it.size <= 8
+
+// Every count of days up to 40 divides this, so spreads that are multiplied by it are whole.
+const spread_scale: i128 = 5_342_931_457_063_200
+
+// The sum of each total's squared distance from their mean, times `spread_scale`.
+fn spread(totals: [Int]) -> i128 {
+  count = totals.size
+  sum = totals.sum()
+  i128(totals.sum(total => (total * count - sum).pow(2))) * spread_scale / (count * count)
+}
+
+// Tries every way to cut the totals, which are in order, into at most this many classes.
+fn least_spread(in_order: [Int], classes: Int) -> i128 {
+  var least = spread(in_order)
+  for cut in 1..in_order.size {
+    if classes > 1 and in_order[cut - 1] < in_order[cut] {
+      least = min(least, spread(in_order[..cut]) + least_spread(in_order[cut..], classes - 1))
+    }
+  }
+
+  least
+}
+
+// Gives each total to that many days, on both sides of New Year, and checks their colors.
+fn expect_right_colors(tallies: [(Total, Repeats)], class_count: ClassCount) {
+  totals = tallies.flat_map(((total, repeats)) => List.filled(repeats, Int(total)))
+  events = List.filled_by(totals.size, i => (plus(date(2023, 12, 25), 2 * i), totals[i]))
+  page = drawn(events, :monday, class_count)
+
+  var fills = Map<Date, Text>(), by_fill = Map<Text, List<Int>>()
+  for band in page.all_of("year") {
+    for cell in band.all_of("day") { fills[cell.date()] = cell.get("fill") }
+  }
+
+  for (day, total) in events.sorted_by(event => event.1) {
+    by_fill.get_or_insert(fills.swap_remove(day) else panic("{day} has no cell"), []).push(total)
+  }
+
+  // The legend begins with a key for each color in use, from the lowest totals to the highest.
+  keys = page.all_of("key")
+  labels = page.labels()
+  var drawn_spread = i128(0)
+  for position, class in by_fill.entry_list() {
+    (low, high, days) = (class.value[0], class.value[class.value.size - 1], class.value.size)
+    range = if low == high { "{low}" } else { "{low} to {high}" }
+    expect labels[position] == "{range} ({days} {if days == 1 { "day" } else { "days" }})"
+    expect keys[position].all_of("day")[0].get("fill") == class.key
+    drawn_spread += spread(class.value)
+  }
+
+  expect by_fill.size == min(class_count, Set.of(totals).size)
+  expect drawn_spread == least_spread(totals.sorted(), class_count)
+
+  // The days that are left have no data. Their key comes next, and then the one for zero.
+  blank = keys[by_fill.size].all_of("day")[0].get("fill")
+  expect labels[by_fill.size] == "No data" and not by_fill.has(blank)
+  expect fills.all((_, fill) => fill == blank)
+  for fill, members in by_fill {
+    if members.has(0) {
+      expect keys[by_fill.size + 1].all_of("day")[0].get("fill") == fill
+    }
+  }
+}
+
+test "the colors that are drawn have the least spread, and the legend gives each one's totals" (
+  tallies: Tallies,
+  class_count: ClassCount,
+) {
+  expect_right_colors(tallies, class_count)
+}
+
+test "every day pulls on the drawn classes, whether its total is repeated, zero or negative" {
+  // With one day each, 4 would share the color of 0.
+  expect_right_colors([(0, 4), (4, 2), (9, 1)], 2)
+  expect_right_colors([(-9, 1), (-4, 2), (0, 4)], 2)
+}
+
+// What the style sheet sets this property to, for an element whose only class is this one.
+fn styled(class: Str, property: Str) -> Text? {
+  sheet = style.text().trim_prefix("<style>")
+  var found: Text? = none
+  for rule in sheet.split('}') {
+    (selectors, some(settings)) = rule.cut('{') else continue
+    if not selectors.split(',').any(selector => selector.trim() == ".{class}") { continue }
+    for setting in settings.split(';') {
+      if setting.cut(':') is (name, some(value)) and name.trim() == property {
+        found = value.trim()
+      }
+    }
+  }
+
+  found
+}
+
+test "the style sheet shows every line, and hides no cell's color" {
+  for class in ["no-data", "zero", "month", "streak", "longest", "record", "best"] {
+    expect styled(class, "stroke") is some(color) and color != "none" and color != "#ffffff"
+  }
+
+  for class in ["month", "longest"] { expect styled(class, "fill") == some("none") }
+  for class in ["day", "no-data"] { expect styled(class, "fill") is none }
+}
+
+test "threads are painted behind the cells, and marks in front of them" {
+  events =
+    repeated(date(2024, 1, 1), 5, 1) + [(date(2024, 1, 6), 0)] + repeated(date(2024, 1, 7), 6, 2)
+  band = drawn(events, :monday).all_of("year")[0]
+  var painted = List<Date>()
+  for element in band.elements {
+    match element.get("class") {
+      "day" | "day no-data" => painted.push(element.date())
+      "streak" => expect painted.is_empty()
+      "zero" | "record" | "best" => expect painted.has(band.date_under(element))
+      else => {}
+    }
+  }
+
+  expect painted.size == 366
+}
