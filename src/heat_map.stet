@@ -10,24 +10,47 @@ import ./totals { Amount, Series }
 // A streak this long is marked even if it isn't the longest. Shorter ones would only be clutter.
 pub const notable_streak_days = 5
 
-pub data HeatMap {
-  series: Series,
-  week_start: WeekStart,
-  classes: Classes,
-  longest_streak: Streak?,
-  other_streaks: List<Streak>,
-  is_record: List<Bool>,  // for each day of the series
-  best_day: Int?,         // the last to set a record
+pub type HeatMap {
+  pub readonly series: Series,
+  pub readonly week_start: WeekStart,
+  pub readonly classes: Classes,
+  pub readonly longest_streak: Streak?,
+  pub readonly other_streaks: List<Streak>,
+  pub readonly is_record: List<Bool>,  // for each day of the series
+  pub readonly best_day: Int?,         // the last to set a record
 } where is_record.size == series.totals.size
+  claim streaks.is_longest(@series.totals, @longest_streak)
+  claim streaks.are_in_order(@other_streaks)
+
+  // The other streaks are all those of five days or more, apart from the longest.
+  claim every streak: Streak {
+    @other_streaks.has(streak)
+      == (streaks.is_whole(@series.totals, streak)
+        and streak.last - streak.first >= 4
+        and some(streak) != @longest_streak)
+  }
+
+  claim every day in 0..@is_record.size {
+    @is_record[day] == records.is_record(@series.totals, day)
+      and (some(day) == @best_day) == records.is_best(@series.totals, day)
+  }
 
 // At least one day has to have data.
 pub fn HeatMap.new(take series: Series, week_start: WeekStart, class_count: ClassCount) -> HeatMap {
+  claim result.series == series and result.week_start == week_start
+
   classes = natural_classes(series.totals.filter_map(total => total), class_count)
   longest_streak = streaks.longest(series.totals)
   other_streaks = streaks.find_all(series.totals)
     .filter(streak => streak.days() >= notable_streak_days and some(streak) != longest_streak)
   is_record = records.mark(series.totals)
   best_day = is_record.find_last_where(is_set => is_set)
+  prove if best_day is some(day) { records.is_best(series.totals, day) } by {
+    if best_day is some(day) {
+      records.last_record_stands(series.totals, day, series.totals.size)
+    }
+  }
+
   HeatMap { series, week_start, classes, longest_streak, other_streaks, is_record, best_day }
 }
 
@@ -66,6 +89,12 @@ pub fn HeatMap.cells_of(self, year: time.Year) -> List<Cell> {
       and @week_start.weekday_in(cell.place.row) == cell.date.weekday()
       and cell.total == @series.totals[@series.index_of(cell.date)]
       and cell.color == color_of(@classes, cell.total)
+  }
+
+  claim every cell in result {
+    spec day = @series.index_of(cell.date)
+    (cell.honor is not :ordinary) == records.is_record(@series.totals, day)
+      and (cell.honor is :best_day) == records.is_best(@series.totals, day)
   }
 
   first = @series.index_of(new_years_day(year))

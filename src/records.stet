@@ -1,9 +1,16 @@
 // Finds the days that set a record. Days are positions in a list of totals.
 import ./totals { Amount }
 
-spec fn is_record(totals: [Amount?], day: Int) -> Bool {
+pub spec fn is_record(totals: [Amount?], day: Int) -> Bool {
   totals[day] is some(total) and total > 0 and every before in 0..day {
     if totals[before] is some(earlier) { earlier < total }
+  }
+}
+
+// The first day that has the highest total of all, which is above zero.
+pub spec fn is_best(totals: [Amount?], day: Int) -> Bool {
+  is_record(totals, day) and totals[day] is some(total) and every entry in totals {
+    if entry is some(other) { other <= total }
   }
 }
 
@@ -29,6 +36,19 @@ pub fn mark(totals: [Amount?]) -> List<Bool> {
   }
 
   marks
+}
+
+// If no later day sets a record, then no day before `end` beats this one.
+pub proof fn last_record_stands(totals: [Amount?], day: Int, end: Int) {
+  require 0 <= day < end <= totals.size and is_record(totals, day)
+  require every later in day + 1..end { not is_record(totals, later) }
+  claim totals[day] is some(total) and every other in 0..end {
+    if totals[other] is some(rival) { rival <= total }
+  }
+
+  decreases end
+
+  if end > day + 1 { last_record_stands(totals, day, end - 1) }
 }
 
 test "a record is above zero, and a tie isn't one" {
