@@ -2,6 +2,7 @@
 import time { Date }
 import ./classes { ClassCount, Classes, natural_classes }
 import ./grid { Place, WeekStart, new_years_day, new_years_eve, place_of }
+import ./outline { Polygon }
 import ./palette { Color, color_of }
 import ./records
 import ./streaks { Streak }
@@ -54,8 +55,26 @@ pub fn HeatMap.new(take series: Series, week_start: WeekStart, class_count: Clas
   HeatMap { series, week_start, classes, longest_streak, other_streaks, is_record, best_day }
 }
 
-// The first and last dates that each streak has in this year. The streaks have to be in order.
+spec fn is_between(date: Date, first: Date, last: Date) -> Bool {
+  first.day_number() <= date.day_number() <= last.day_number()
+}
+
+// The first and last dates that each streak has in this year.
 pub fn HeatMap.parts_in(self, year: time.Year, in_order: [Streak]) -> List<(Date, Date)> {
+  require @series.first_year <= year <= @series.last_year
+  proved require streaks.are_in_order(in_order)
+  claim every part in result {
+    part.0.year == year and part.1.year == year and is_between(part.0, part.0, part.1)
+  }
+
+  // The parts cover every day that a streak has in this year, and no other.
+  claim every date: Date {
+    if date.year == year {
+      result.any(part => is_between(date, part.0, part.1))
+        == in_order.any(streak => streak.first <= @series.index_of(date) <= streak.last)
+    }
+  }
+
   first = @series.index_of(new_years_day(year))
   last = @series.index_of(new_years_eve(year))
   from = in_order.partition_point(streak => streak.last < first)
@@ -63,6 +82,18 @@ pub fn HeatMap.parts_in(self, year: time.Year, in_order: [Streak]) -> List<(Date
   in_order[from..to].map(
     streak => (@series.date_at(max(streak.first, first)), @series.date_at(min(streak.last, last)))
   )
+}
+
+// The outline of the cells from one date to another.
+pub fn HeatMap.outline_of(self, first: Date, last: Date) -> List<Polygon> {
+  require first.year == last.year
+  claim every date: Date {
+    if date.year == first.year {
+      outline.encloses(result, place_of(date, @week_start)) == is_between(date, first, last)
+    }
+  }
+
+  outline.around(place_of(first, @week_start), place_of(last, @week_start))
 }
 
 // Whether a day set a record, and whether that still stands.
@@ -86,6 +117,7 @@ pub fn HeatMap.cells_of(self, year: time.Year) -> List<Cell> {
 
   claim every cell in result {
     cell.date.year == year
+      and cell.place == place_of(cell.date, @week_start)
       and @week_start.weekday_in(cell.place.row) == cell.date.weekday()
       and cell.total == @series.totals[@series.index_of(cell.date)]
       and cell.color == color_of(@classes, cell.total)

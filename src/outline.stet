@@ -16,14 +16,17 @@ spec fn crossings(polygon: [Corner], cell: Place) -> Int {
   })
 }
 
+pub spec fn encloses(polygons: [Polygon], cell: Place) -> Bool {
+  polygons.any(polygon => crossings(polygon, cell) % 2 == 1)
+}
+
 // Returns one polygon, or two if the run wraps to the next week and its parts share no side.
 pub fn around(first: Place, last: Place) -> List<Polygon> {
   require first.slot() <= last.slot()
 
   // The outline encloses the run's cells, and no others.
   claim every cell: Place {
-    result.any(polygon => crossings(polygon, cell) % 2 == 1)
-      == (first.slot() <= cell.slot() <= last.slot())
+    encloses(result, cell) == (first.slot() <= cell.slot() <= last.slot())
   }
 
   left = Int(first.column)

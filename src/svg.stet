@@ -4,7 +4,6 @@ import time { Date }
 import unicode
 import ./grid { Place, Row, place_of }
 import ./heat_map { Cell, HeatMap }
-import ./outline
 import ./palette { Color, color_of }
 import ./totals { Amount, show }
 
@@ -82,7 +81,7 @@ fn draw_cell(cell: Cell) -> Html {
 
 // The path around the cells from one date to another in the same year.
 fn outline_path(map: HeatMap, first: Date, last: Date) -> Text {
-  outline.around(place_of(first, map.week_start), place_of(last, map.week_start))
+  map.outline_of(first, last)
     .map(polygon => "M{polygon.map(at => "{at.x * pitch} {at.y * pitch}").join("L")}Z")
     .join("")
 }
