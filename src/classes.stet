@@ -4,6 +4,8 @@
 // term adds up to the same for every grouping, so the best one has the highest sum of the second,
 // which is called its score here. Scores are exact fractions, because beside one huge total, floats
 // would lose the differences between all the others.
+part least_spread
+
 import big { Integer }
 import ./totals { Amount }
 
@@ -53,7 +55,19 @@ fn Score.zero() -> Score {
   Score { numerator: Integer.from_int(0), denominator: Integer.from_int(1) }
 }
 
+// Whether this is `before` + sum² / days.
+spec fn Score.is_sum(self, before: Score, sum: Int, days: Int) -> Bool {
+  @numerator.value() == before.numerator.value() * days + sum * sum * before.denominator.value()
+    and @denominator.value() == before.denominator.value() * days
+}
+
+spec fn Score.is_higher(self, other: Score) -> Bool {
+  @numerator.value() * other.denominator.value() > other.numerator.value() * @denominator.value()
+}
+
 fn Score.plus_class(self, sum: i128, days: Int) -> Score {
+  claim result.is_sum(self, sum, days)
+
   square = Integer.from_i128(sum).pow(2)
   Score {
     numerator: @numerator.mul_int(days).add(square.mul(@denominator)),
@@ -62,51 +76,72 @@ fn Score.plus_class(self, sum: i128, days: Int) -> Score {
 }
 
 fn Score.beats(self, other: Score) -> Bool {
+  claim result == @is_higher(other)
+
   @numerator.mul(other.denominator).compare(other.numerator.mul(@denominator)) > 0
 }
 
 // The distinct totals in rising order. Classes are runs of these, so equal totals are never split.
 // `days_before[i]` and `sum_before[i]` cover the days whose totals are below `values[i]`, and each
 // has one more entry that covers all the days.
-type Levels { values: List<Amount>, days_before: List<Int>, sum_before: List<i128> }
+type Levels {
+  values: List<Amount>,
+  days_before: List<Int>,
+  sum_before: List<i128>,
+  totals: ProofOnly<List<Amount>>,
+}
 
-spec fn Levels.counts(self, totals: [Amount]) -> Bool {
-  @days_before.size == @values.size + 1 and every i, value in @values {
-    totals.has(value)
-      and @days_before[i] == totals.count(total => total < value)
-      and @days_before[i + 1] == totals.count(total => total <= value)
-      and every j in i + 1..@values.size { value < @values[j] }
-  }
+spec fn days_below(totals: [Amount], edge: Int) -> Int { totals.count(total => total.units < edge) }
+
+spec fn sum_below(totals: [Amount], edge: Int) -> Int {
+  totals.sum(total => if total.units < edge { total.units } else { 0 })
+}
+
+spec fn Levels.is_sound(self) -> Bool {
+  @days_before.size == @values.size + 1
+    and @sum_before.size == @values.size + 1
+    and (every total in @totals { @values.has(total) })
+    and (every i, value in @values {
+      @totals.has(value) and every j in i + 1..@values.size { value < @values[j] }
+    })
+    and every level in 0..=@values.size {
+      @days_before[level] == days_below(@totals, @edge(level))
+        and @sum_before[level] == sum_below(@totals, @edge(level))
+    }
 }
 
 fn Levels.of(totals: [Amount]) -> Levels {
-  claim result.counts(totals)
-  claim every total in totals { result.values.has(total) }
+  claim result.totals == totals and result.is_sound()
 
-  var levels = Levels { values: [], days_before: [0], sum_before: [0] }
-  var sum = i128(0)
+  var values = List<Amount>(), days_before = List<Int>(), sum_before = List<i128>(), sum = i128(0)
   in_order = totals.sorted()
   for day, total in in_order {
-    invariant levels.counts(in_order)
-    invariant day == in_order.size or every value in levels.values { value < in_order[day] }
-    invariant every earlier in 0..day {
-      levels.values.has(in_order[earlier])
-        or (day < in_order.size and in_order[earlier] == in_order[day])
+    invariant days_before.size == values.size and sum_before.size == values.size
+    invariant sum == spread.sum_of(in_order[..day])
+    invariant every earlier in 0..day { values.has(in_order[earlier]) }
+    invariant every i, value in values {
+      day > 0
+        and value <= in_order[day - 1]
+        and totals.has(value)
+        and days_before[i] == days_below(totals, value.units)
+        and sum_before[i] == sum_below(totals, value.units)
+        and every j in i + 1..values.size { value < values[j] }
     }
 
-    invariant day == in_order.size
-      or levels.days_before[levels.values.size] == in_order.count(other => other < in_order[day])
+    if day == 0 or total != in_order[day - 1] {
+      proof tallies_before(totals, in_order, day, total.units)
+      values.push(total)
+      days_before.push(day)
+      sum_before.push(sum)
+    }
 
     sum += total.units
-    if in_order.get(day + 1) == some(total) { continue }
-    prove in_order.count(other => other <= total) == day + 1
-    prove day + 1 == in_order.size or in_order.count(other => other < in_order[day + 1]) == day + 1
-    levels.values.push(total)
-    levels.days_before.push(day + 1)
-    levels.sum_before.push(sum)
   }
 
-  levels
+  proof tallies_before(totals, in_order, in_order.size, Int.max_value() + 1)
+  days_before.push(in_order.size)
+  sum_before.push(sum)
+  Levels { values, days_before, sum_before, totals: proof_only(totals) }
 }
 
 fn Levels.days_in(self, start: Int, end: Int) -> Int { @days_before[end] - @days_before[start] }
@@ -122,13 +157,17 @@ data Span { first: Int, last: Int }
 // Solves each of `ends`, given the scores with one class fewer. The best last class never starts
 // earlier for a later end, so solving the middle end splits `starts` between the two halves.
 fn Groupings.solve(edit self, levels: Levels, fewer: [Score], ends: Span, starts: Span) {
-  proved require starts.first < ends.first and starts.first <= starts.last
-  claim @last_starts.size == old @last_starts.size
-  claim every end, start in @last_starts {
+  proved require levels.is_sound() and ends.last <= levels.values.size
+  proved require 0 <= starts.first <= starts.last < fewer.size and starts.first < ends.first
+  proved require @scores.size == levels.values.size + 1 and @last_starts.size == @scores.size
+  proved require every score in fewer { score.is_exact(levels.scale()) }
+  claim @scores.size == old @scores.size and @last_starts.size == old @last_starts.size
+  claim every end in 0..@scores.size {
     if ends.first <= end <= ends.last {
-      starts.first <= start <= starts.last and start < end
+      @scores[end].is_exact(levels.scale())
+        and levels.is_best(fewer, starts, end, @last_starts[end], @scores[end])
     } else {
-      start == (old @last_starts)[end]
+      @last_starts[end] == (old @last_starts)[end] and @scores[end] == (old @scores)[end]
     }
   }
 
@@ -136,9 +175,25 @@ fn Groupings.solve(edit self, levels: Levels, fewer: [Score], ends: Span, starts
 
   end = (ends.first + ends.last) / 2
   for start in starts.first..min(starts.last + 1, end) {
-    invariant start == starts.first or starts.first <= @last_starts[end] < start
+    invariant start == starts.first
+      or (@scores[end].is_exact(levels.scale())
+        and levels.is_best(
+          fewer,
+          Span { ..starts, last: start - 1 },
+          end,
+          @last_starts[end],
+          @scores[end],
+        ))
 
     score = fewer[start].plus_class(levels.sum_in(start, end), levels.days_in(start, end))
+    proof score_follows_spread(levels, fewer, start, end, score)
+    prove if start > starts.first {
+      score.is_higher(@scores[end])
+        == (levels.spread_at(score, end) < levels.spread_at(@scores[end], end))
+    } by {
+      higher_score_is_worth_more(levels, score, @scores[end])
+    }
+
     if start == starts.first or score.beats(@scores[end]) {
       @scores[end] = score
       @last_starts[end] = start
@@ -146,8 +201,26 @@ fn Groupings.solve(edit self, levels: Levels, fewer: [Score], ends: Span, starts
   }
 
   best = @last_starts[end]
+  prove levels.is_best(fewer, starts, end, best, @scores[end])
   @solve(levels, fewer, Span { ..ends, last: end - 1 }, Span { ..starts, last: best })
   @solve(levels, fewer, Span { ..ends, first: end + 1 }, Span { ..starts, first: best })
+  prove every other in ends.first..=ends.last {
+    if other != end {
+      levels.is_best(fewer, starts, other, @last_starts[other], @scores[other])
+    }
+  } by {
+    halves_are_enough(
+      levels,
+      fewer,
+      starts,
+      end,
+      best,
+      @scores[end],
+      other,
+      @last_starts[other],
+      @scores[other],
+    )
+  }
 }
 
 // Gives fewer classes than `wanted` only if there are fewer distinct totals.
@@ -162,6 +235,8 @@ pub fn natural_classes(totals: [Amount], wanted: ClassCount) -> Classes {
   var scores: List<Score> = [Score.zero()], last_starts = List<List<Int>>()
   for count in 1..min(wanted, size) + 1 {
     invariant last_starts.size == count - 1
+    invariant scores.size == if count == 1 { 1 } else { size + 1 }
+    invariant every score in scores { score.is_exact(levels.scale()) }
     invariant every fewer, starts in last_starts {
       starts.size == size + 1 and every end in fewer + 1..=size {
         fewer <= starts[end] < end and (fewer > 0 or starts[end] == 0)

@@ -1,0 +1,179 @@
+// What spread means, and the facts about it that the search for classes relies on.
+//
+// Proofs have no fractions, so distances are multiplied by a `scale` that makes every mean whole.
+import ./totals { Amount }
+
+// Every number of days up to `days` divides it.
+pub spec fn is_scale(scale: Int, days: Int) -> Bool {
+  scale > 0 and every count in 1..=days { scale % count == 0 }
+}
+
+pub spec fn factorial(n: Int) -> Int {
+  if n <= 0 { 1 } else { factorial(n - 1) * n }
+}
+
+pub proof fn factorial_is_scale(days: Int) {
+  claim is_scale(factorial(days), days)
+
+  if days > 0 {
+    factorial_is_scale(days - 1)
+    prove every count in 1..=days { factorial(days) % count == 0 } by {
+      quotient = if count == days {
+        factorial(days - 1)
+      } else {
+        factorial(days - 1) / count * days
+      }
+
+      division_is_unique(factorial(days), count, quotient, 0)
+    }
+  }
+}
+
+pub spec fn sum_of(group: [Amount]) -> Int { group.sum(total => total.units) }
+
+pub spec fn mean(group: [Amount], scale: Int) -> Int {
+  if group.size == 0 { 0 } else { sum_of(group) * (scale / group.size) }
+}
+
+// A total's squared distance from a center.
+pub spec fn miss(total: Amount, center: Int, scale: Int) -> Int {
+  (total.units * scale - center) * (total.units * scale - center)
+}
+
+pub spec fn misses(group: [Amount], center: Int, scale: Int) -> Int {
+  group.sum(total => miss(total, center, scale))
+}
+
+// The sum of each total's squared distance from the group's mean.
+pub spec fn spread_of(group: [Amount], scale: Int) -> Int {
+  misses(group, mean(group, scale), scale)
+}
+
+proof fn misses_expand(group: [Amount], center: Int, scale: Int) {
+  claim misses(group, center, scale)
+    == misses(group, 0, scale) - 2 * center * scale * sum_of(group) + group.size * center * center
+
+  if group.size > 0 { misses_expand(group[..group.size - 1], center, scale) }
+}
+
+pub proof fn mean_is_exact(group: [Amount], scale: Int) {
+  require is_scale(scale, group.size)
+  claim mean(group, scale) * group.size == sum_of(group) * scale
+
+  if group.size > 0 { prove scale / group.size * group.size == scale }
+}
+
+// The search works spread out this way.
+pub proof fn spread_from_sums(group: [Amount], scale: Int) {
+  require is_scale(scale, group.size)
+  claim spread_of(group, scale)
+    == misses(group, 0, scale) - mean(group, scale) * sum_of(group) * scale
+
+  mean_is_exact(group, scale)
+  misses_expand(group, mean(group, scale), scale)
+}
+
+pub proof fn no_center_beats_the_mean(group: [Amount], center: Int, scale: Int) {
+  require is_scale(scale, group.size)
+  claim spread_of(group, scale) <= misses(group, center, scale)
+
+  middle = mean(group, scale)
+  mean_is_exact(group, scale)
+  misses_expand(group, middle, scale)
+  misses_expand(group, center, scale)
+  prove misses(group, center, scale) - spread_of(group, scale)
+    == group.size * ((center - middle) * (center - middle))
+  mul_nonnegative(group.size, (center - middle) * (center - middle))
+}
+
+// The totals from `low` units up to, but not including, `high`.
+pub spec fn between(totals: [Amount], low: Int, high: Int) -> [Amount] {
+  totals.filter(total => low <= total.units < high)
+}
+
+pub proof fn misses_split(
+  totals: [Amount],
+  low: Int,
+  cut: Int,
+  high: Int,
+  center: Int,
+  scale: Int,
+) {
+  require low <= cut <= high
+  claim misses(between(totals, low, high), center, scale)
+    == misses(between(totals, low, cut), center, scale)
+      + misses(between(totals, cut, high), center, scale)
+}
+
+proof fn mean_is_between(group: [Amount], low: Int, high: Int, scale: Int) {
+  require group.size > 0 and is_scale(scale, group.size)
+  require every total in group { low <= total.units <= high }
+  claim low * scale <= mean(group, scale) <= high * scale
+
+  mean_is_exact(group, scale)
+  sum_bounds(group, total => total.units, low, high)
+  mul_monotonic(low * group.size, sum_of(group), scale)
+  mul_monotonic(sum_of(group), high * group.size, scale)
+}
+
+// A total is nearer to the center that's on its side of halfway between them.
+pub proof fn nearer_side(total: Amount, lower: Int, higher: Int, scale: Int) {
+  require lower <= higher
+  claim if 2 * total.units * scale <= lower + higher {
+    miss(total, lower, scale) <= miss(total, higher, scale)
+  }
+
+  claim if 2 * total.units * scale >= lower + higher {
+    miss(total, higher, scale) <= miss(total, lower, scale)
+  }
+
+  prove miss(total, lower, scale) - miss(total, higher, scale)
+    == (higher - lower) * (2 * total.units * scale - lower - higher)
+}
+
+// The quadrangle inequality: two ranges that overlap have no more spread than their union and their
+// overlap. It holds because the means of those two can serve as their centers.
+pub proof fn quadrangle(totals: [Amount], a: Int, b: Int, c: Int, d: Int, scale: Int) {
+  require a <= b <= c <= d and between(totals, b, c).size > 0 and is_scale(scale, totals.size)
+  claim spread_of(between(totals, a, c), scale) + spread_of(between(totals, b, d), scale)
+    <= spread_of(between(totals, a, d), scale) + spread_of(between(totals, b, c), scale)
+
+  outer = mean(between(totals, a, d), scale)
+  inner = mean(between(totals, b, c), scale)
+  mean_is_between(between(totals, b, c), b, c, scale)
+  if outer <= inner {
+    prove every total in between(totals, c, d) {
+      miss(total, inner, scale) <= miss(total, outer, scale)
+    } by {
+      mul_monotonic(c, total.units, scale)
+      nearer_side(total, outer, inner, scale)
+    }
+
+    sum_le(
+      between(totals, c, d),
+      total => miss(total, inner, scale),
+      total => miss(total, outer, scale),
+    )
+    no_center_beats_the_mean(between(totals, a, c), outer, scale)
+    no_center_beats_the_mean(between(totals, b, d), inner, scale)
+    misses_split(totals, a, c, d, outer, scale)
+    misses_split(totals, b, c, d, inner, scale)
+  } else {
+    prove every total in between(totals, a, b) {
+      miss(total, inner, scale) <= miss(total, outer, scale)
+    } by {
+      mul_monotonic(total.units, b, scale)
+      nearer_side(total, inner, outer, scale)
+    }
+
+    sum_le(
+      between(totals, a, b),
+      total => miss(total, inner, scale),
+      total => miss(total, outer, scale),
+    )
+    no_center_beats_the_mean(between(totals, a, c), inner, scale)
+    no_center_beats_the_mean(between(totals, b, d), outer, scale)
+    misses_split(totals, a, b, d, outer, scale)
+    misses_split(totals, a, b, c, inner, scale)
+  }
+}
