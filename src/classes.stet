@@ -18,9 +18,9 @@ pub data Class { low: Amount, high: Amount, days: Int }
 // From the lowest class to the highest.
 pub type Classes = List<Class> where 1 <= it.size <= 9
 
-spec fn Class.holds(self, total: Amount) -> Bool { @low <= total <= @high }
+pub spec fn Class.holds(self, total: Amount) -> Bool { @low <= total <= @high }
 
-spec fn are_rising(classes: [Class]) -> Bool {
+pub spec fn are_rising(classes: [Class]) -> Bool {
   every i in 0..classes.size {
     classes[i].low <= classes[i].high
       and every j in i + 1..classes.size { classes[i].high < classes[j].low }
@@ -36,6 +36,23 @@ pub spec fn describe(classes: [Class], totals: [Amount]) -> Bool {
         and totals.has(class.high)
         and class.days == totals.count(total => class.holds(total))
     }
+}
+
+spec fn Class.members(self, totals: [Amount]) -> [Amount] { totals.filter(total => @holds(total)) }
+
+spec fn spread_within(classes: [Class], totals: [Amount]) -> Int {
+  if classes.size == 0 { return 0 }
+  spread_of(classes[0].members(totals), factorial(totals.size))
+    + spread_within(classes[1..], totals)
+}
+
+// No way at all of dealing the totals into `count` groups, or fewer, has less spread.
+pub spec fn have_least_spread(classes: [Class], totals: [Amount], count: Int) -> Bool {
+  every groups: List<List<Amount>> {
+    if groups.size <= count and is_permutation(groups.flat_map(group => group), totals) {
+      spread_within(classes, totals) <= spread_of_all(groups, factorial(totals.size))
+    }
+  }
 }
 
 // The position of the class that holds this total.
@@ -223,25 +240,65 @@ fn Groupings.solve(edit self, levels: Levels, fewer: [Score], ends: Span, starts
   }
 }
 
+// Reads off the classes that the last round found for all the levels, from the highest down.
+fn Levels.trace_back(
+  self,
+  last_starts: [List<Int>],
+  rounds: ProofOnly<List<List<Score>>>,
+) -> List<Class> {
+  proved require @is_sound() and @is_solved(rounds, last_starts)
+  proved require 0 < last_starts.size <= @values.size
+  spec least = @spread_at(rounds[last_starts.size][@values.size], @values.size)
+  claim result.size == last_starts.size and describe(result, @totals)
+  claim spread_within(result, @totals) == least
+  claim result.size < @values.size or every class in result { class.low == class.high }
+
+  size = @values.size
+  var found = List<Class>(), end = size
+  for left, starts in reverse last_starts {
+    invariant left <= end <= size and (left > 0 or end == 0)
+    invariant found.size == last_starts.size - left
+    invariant spread_within(found, @totals) + @spread_at(rounds[left][end], end) == least
+    invariant are_rising(found)
+    invariant every class in found { end < size and @values[end] <= class.low }
+    invariant every level in end..size { found.any(class => class.holds(@values[level])) }
+    invariant every class in found {
+      @totals.has(class.low)
+        and @totals.has(class.high)
+        and class.days == @totals.count(total => class.holds(total))
+    }
+
+    invariant last_starts.size < size
+      or (end == left and every class in found { class.low == class.high })
+
+    start = starts[end]
+    days = @days_in(start, end)
+    spec higher = found
+    found.insert(0, Class { low: @values[start], high: @values[end - 1], days })
+    prove found[1..] == higher
+    proof class_is_its_run(self, start, end, found[0])
+    end = start
+  }
+
+  found
+}
+
 // Gives fewer classes than `wanted` only if there are fewer distinct totals.
 pub fn natural_classes(totals: [Amount], wanted: ClassCount) -> Classes {
   require not totals.is_empty()
   claim describe(result, totals)
+  claim have_least_spread(result, totals, wanted)
   claim result.size <= wanted
   claim result.size == wanted or every class in result { class.low == class.high }
 
   levels = Levels.of(totals)
   size = levels.values.size
   var scores: List<Score> = [Score.zero()], last_starts = List<List<Int>>()
+  spec var rounds: List<List<Score>> = [scores]
   for count in 1..min(wanted, size) + 1 {
     invariant last_starts.size == count - 1
-    invariant scores.size == if count == 1 { 1 } else { size + 1 }
+    invariant levels.is_solved(rounds, last_starts) and scores == rounds[count - 1]
     invariant every score in scores { score.is_exact(levels.scale()) }
-    invariant every fewer, starts in last_starts {
-      starts.size == size + 1 and every end in fewer + 1..=size {
-        fewer <= starts[end] < end and (fewer > 0 or starts[end] == 0)
-      }
-    }
 
     var groupings = Groupings {
       scores: List.filled(size + 1, Score.zero()),
@@ -252,29 +309,16 @@ pub fn natural_classes(totals: [Amount], wanted: ClassCount) -> Classes {
     groupings.solve(levels, scores, Span { first: count, last: size }, starts)
     scores = take groupings.scores
     last_starts.push(take groupings.last_starts)
+    spec rounds = rounds + [scores]
   }
 
-  var found = List<Class>(), end = size
-  for left, starts in reverse last_starts {
-    invariant left <= end <= size and (left > 0 or end == 0)
-    invariant found.size == last_starts.size - left
-    invariant are_rising(found)
-    invariant every class in found { end < size and levels.values[end] <= class.low }
-    invariant every level in end..size { found.any(class => class.holds(levels.values[level])) }
-    invariant every class in found {
-      totals.has(class.low)
-        and totals.has(class.high)
-        and class.days == totals.count(total => class.holds(total))
+  prove every groups: List<List<Amount>> {
+    if groups.size <= wanted and is_permutation(groups.flat_map(group => group), totals) {
+      levels.spread_at(scores[size], size) <= spread_of_all(groups, levels.scale())
     }
-
-    invariant last_starts.size < size
-      or (end == left and every class in found { class.low == class.high })
-
-    start = starts[end]
-    days = levels.days_in(start, end)
-    found.insert(0, Class { low: levels.values[start], high: levels.values[end - 1], days })
-    end = start
+  } by {
+    no_grouping_does_better(levels, rounds, last_starts, groups)
   }
 
-  found
+  levels.trace_back(last_starts, proof_only(rounds))
 }

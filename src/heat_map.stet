@@ -1,6 +1,6 @@
 // Everything that the picture shows, before any of it is turned into SVG.
 import time { Date }
-import ./classes { ClassCount, Classes, describe, natural_classes }
+import ./classes { ClassCount, Classes, describe, have_least_spread, natural_classes }
 import ./grid { Place, WeekStart, new_years_day, new_years_eve, place_of }
 import ./outline { Polygon }
 import ./palette { Color, color_of }
@@ -22,6 +22,7 @@ pub type HeatMap {
 } where is_record.size == series.totals.size
   // The classes were made from every day that has data, each counted once.
   claim describe(@classes, @series.totals.filter_map(total => total))
+  claim have_least_spread(@classes, @series.totals.filter_map(total => total), @classes.size)
 
   claim streaks.is_longest(@series.totals, @longest_streak)
   claim streaks.are_in_order(@other_streaks)
@@ -42,7 +43,9 @@ pub type HeatMap {
 // At least one day has to have data.
 pub fn HeatMap.new(take series: Series, week_start: WeekStart, class_count: ClassCount) -> HeatMap {
   claim result.series == series and result.week_start == week_start
-  claim result.classes == natural_classes(series.totals.filter_map(total => total), class_count)
+  claim result.classes.size <= class_count
+  claim result.classes.size == class_count
+    or every class in result.classes { class.low == class.high }
 
   classes = natural_classes(series.totals.filter_map(total => total), class_count)
   longest_streak = streaks.longest(series.totals)

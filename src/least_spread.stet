@@ -1,7 +1,10 @@
 // The proof that the search in classes.stet finds the least spread. None of this runs.
 part of classes
 
-import ./spread { between, factorial, is_scale, mean, misses, spread_of, sum_of }
+import ./spread {
+  between, factorial, is_rising, is_scale, mean, miss, misses, nearest_miss, nearest_misses,
+  spread_of, spread_of_all, sum_of,
+}
 
 spec fn Levels.scale(self) -> Int { factorial(@totals.size) }
 
@@ -190,5 +193,192 @@ proof fn halves_are_enough(
     if end >= middle and other < best {
       later_end_favors_later_start(levels, other, best, middle, end)
     }
+  }
+}
+
+// `rounds[count]` has the scores with that many classes, and each is the best from the round
+// before.
+spec fn Levels.is_solved(self, rounds: [List<Score>], last_starts: [List<Int>]) -> Bool {
+  rounds.size == last_starts.size + 1
+    and (every count, scores in rounds {
+      scores.size == if count == 0 { 1 } else { @values.size + 1 }
+    })
+    and @spread_at(rounds[0][0], 0) == 0
+    and every fewer, starts in last_starts {
+      starts.size == @values.size + 1 and every end in fewer + 1..=@values.size {
+        @is_best(
+          rounds[fewer],
+          Span { first: fewer, last: if fewer == 0 { 0 } else { @values.size - 1 } },
+          end,
+          starts[end],
+          rounds[fewer + 1][end],
+        )
+      }
+    }
+}
+
+// Serves the levels from `start` by one center, and those before it by `others`.
+proof fn split_centers(
+  levels: Levels,
+  start: Int,
+  end: Int,
+  centers: [Int],
+  others: [Int],
+  center: Int,
+) {
+  spec scale = levels.scale()
+
+  require levels.is_sound() and 0 <= start < end <= levels.values.size
+  require every total in levels.run(0, start) {
+    nearest_miss(total, others, scale) <= nearest_miss(total, centers, scale)
+  }
+
+  require every total in levels.run(start, end) {
+    miss(total, center, scale) <= nearest_miss(total, centers, scale)
+  }
+
+  claim nearest_misses(levels.run(0, start), others, scale) + levels.spread_in(start, end)
+    <= nearest_misses(levels.run(0, end), centers, scale)
+
+  spread.factorial_is_scale(levels.totals.size)
+  spread.no_center_beats_the_mean(levels.run(start, end), center, scale)
+  sum_le(
+    levels.run(0, start),
+    total => nearest_miss(total, others, scale),
+    total => nearest_miss(total, centers, scale),
+  )
+  sum_le(
+    levels.run(start, end),
+    total => miss(total, center, scale),
+    total => nearest_miss(total, centers, scale),
+  )
+  spread.nearest_misses_split(
+    levels.totals,
+    levels.edge(0),
+    levels.edge(start),
+    levels.edge(end),
+    centers,
+    scale,
+  )
+}
+
+proof fn run_has_its_levels(levels: Levels, start: Int, end: Int) {
+  require levels.is_sound() and 0 <= start <= end <= levels.values.size
+  claim every total in levels.run(start, end) {
+    start < end and levels.values[start] <= total <= levels.values[end - 1]
+  }
+}
+
+// The first level that's at least halfway between two centers, or else `end`.
+spec fn Levels.first_past(self, lower: Int, higher: Int, end: Int) -> Int {
+  claim 0 <= result <= max(end, 0)
+  claim result >= end or 2 * @edge(result) * @scale() >= lower + higher
+  claim result == 0 or 2 * @edge(result - 1) * @scale() < lower + higher
+
+  if end <= 0 { return 0 }
+  if 2 * @edge(end - 1) * @scale() < lower + higher {
+    end
+  } else {
+    @first_past(lower, higher, end - 1)
+  }
+}
+
+proof fn highest_center_takes_a_run(levels: Levels, centers: [Int], cut: Int, end: Int) {
+  spec scale = levels.scale()
+  spec top = centers.size - 1
+
+  require levels.is_sound() and 0 <= end <= levels.values.size
+  require centers.size >= 2 and is_rising(centers)
+  require cut == levels.first_past(centers[top - 1], centers[top], end)
+
+  claim every total in levels.run(0, cut) {
+    nearest_miss(total, centers, scale) == nearest_miss(total, centers[..top], scale)
+  } by {
+    run_has_its_levels(levels, 0, cut)
+    spread.factorial_is_scale(levels.totals.size)
+    mul_monotonic(total.units, levels.edge(cut - 1), scale)
+    spread.highest_center_takes_the_top(total, centers, scale)
+  }
+
+  claim every total in levels.run(cut, end) {
+    nearest_miss(total, centers, scale) == miss(total, centers[top], scale)
+  } by {
+    spread.factorial_is_scale(levels.totals.size)
+    mul_monotonic(levels.edge(cut), total.units, scale)
+    spread.highest_center_takes_the_top(total, centers, scale)
+  }
+}
+
+// No `count` centers are nearer to the totals than the search's classes are to their means. The
+// totals that are nearest to the highest center make a last class, which the search has weighed.
+proof fn no_centers_do_better(
+  levels: Levels,
+  rounds: [List<Score>],
+  last_starts: [List<Int>],
+  count: Int,
+  end: Int,
+  centers: [Int],
+) {
+  require levels.is_sound() and levels.is_solved(rounds, last_starts)
+  require 0 <= count < rounds.size and count <= end <= levels.values.size
+  require centers.size > 0 and is_rising(centers) and (centers.size <= count or end == count)
+  claim levels.spread_at(rounds[count][end], end)
+    <= nearest_misses(levels.run(0, end), centers, levels.scale())
+  decreases count
+
+  if count == 0 { return }
+  top = centers.size - 1
+  cut = if top == 0 { 0 } else { levels.first_past(centers[top - 1], centers[top], end) }
+  if top > 0 { highest_center_takes_a_run(levels, centers, cut, end) }
+
+  // Every class needs a level, so the last one may have to begin later or earlier than the cut.
+  start = cut.clamp(count - 1, end - 1)
+  others = if start == count - 1 { centers } else { centers[..top] }
+  center = if start == end - 1 { levels.edge(start) * levels.scale() } else { centers[top] }
+  run_has_its_levels(levels, start, end)
+  split_centers(levels, start, end, centers, others, center)
+  no_centers_do_better(levels, rounds, last_starts, count - 1, start, others)
+  prove levels.spread_at(rounds[count][end], end)
+    <= levels.spread_through(rounds[count - 1], start, end)
+}
+
+proof fn no_grouping_does_better(
+  levels: Levels,
+  rounds: [List<Score>],
+  last_starts: [List<Int>],
+  groups: [List<Amount>],
+) {
+  spec size = levels.values.size
+
+  require levels.is_sound()
+    and levels.is_solved(rounds, last_starts)
+    and 0 < last_starts.size <= size
+  require is_permutation(groups.flat_map(group => group), levels.totals)
+  require groups.size <= last_starts.size or last_starts.size == size
+
+  claim levels.spread_at(rounds[last_starts.size][size], size)
+    <= spread_of_all(groups, levels.scale())
+
+  prove levels.totals.has(levels.values[0])
+  prove groups.size > 0
+  prove levels.run(0, size) == levels.totals
+  no_centers_do_better(
+    levels,
+    rounds,
+    last_starts,
+    last_starts.size,
+    size,
+    spread.means_of(groups, levels.scale()),
+  )
+  spread.nearest_mean_is_no_worse(levels.totals, groups, levels.scale())
+}
+
+proof fn class_is_its_run(levels: Levels, start: Int, end: Int, class: Class) {
+  require levels.is_sound() and 0 <= start < end <= levels.values.size
+  require class.low == levels.values[start] and class.high == levels.values[end - 1]
+  claim class.members(levels.totals) == levels.run(start, end)
+
+  prove every total in levels.totals {
+    class.holds(total) == (levels.edge(start) <= total.units < levels.edge(end))
   }
 }

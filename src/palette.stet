@@ -1,5 +1,5 @@
 // Chooses a day's color.
-import ./classes { ClassCount, Classes, class_of }
+import ./classes { ClassCount, Classes, are_rising, class_of }
 import ./totals { Amount }
 
 type Channel = Int where 0 <= it <= 255
@@ -54,6 +54,13 @@ pub proof fn higher_class_is_clearly_darker(lower: Int, higher: Int, count: Clas
   require 0 <= lower < higher < count
   claim is_no_lighter(shade(higher, count), shade(lower, count))
   claim shade(higher, count).green + 15 <= shade(lower, count).green
+}
+
+// So the groups that a reader sees are the classes, and have their spread.
+pub proof fn one_color_is_one_class(classes: Classes, position: Int, a: Amount, b: Amount) {
+  require are_rising(classes) and 0 <= position < classes.size
+  require classes[position].holds(a) and classes.any(class => class.holds(b))
+  claim (color_of(classes, a) == color_of(classes, b)) == classes[position].holds(b)
 }
 
 pub proof fn larger_total_is_never_lighter(classes: Classes, smaller: Amount, larger: Amount) {

@@ -177,3 +177,108 @@ pub proof fn quadrangle(totals: [Amount], a: Int, b: Int, c: Int, d: Int, scale:
     misses_split(totals, a, b, c, inner, scale)
   }
 }
+
+// A total's squared distance from the nearest of some centers.
+pub spec fn nearest_miss(total: Amount, centers: [Int], scale: Int) -> Int {
+  claim result >= 0
+  claim every center in centers { result <= miss(total, center, scale) }
+  claim centers.size == 0 or any center in centers { result == miss(total, center, scale) }
+
+  last = centers.last() else return 0
+  if centers.size == 1 { return miss(total, last, scale) }
+  min(nearest_miss(total, centers[..centers.size - 1], scale), miss(total, last, scale))
+}
+
+pub spec fn nearest_misses(group: [Amount], centers: [Int], scale: Int) -> Int {
+  group.sum(total => nearest_miss(total, centers, scale))
+}
+
+pub proof fn nearest_misses_split(
+  totals: [Amount],
+  low: Int,
+  cut: Int,
+  high: Int,
+  centers: [Int],
+  scale: Int,
+) {
+  require low <= cut <= high
+  claim nearest_misses(between(totals, low, high), centers, scale)
+    == nearest_misses(between(totals, low, cut), centers, scale)
+      + nearest_misses(between(totals, cut, high), centers, scale)
+}
+
+pub spec fn is_rising(centers: [Int]) -> Bool {
+  every i in 0..centers.size {
+    every j in i..centers.size { centers[i] <= centers[j] }
+  }
+}
+
+spec fn inserted(in_order: [Int], center: Int) -> [Int] {
+  claim result.size == in_order.size + 1 and result.has(center)
+  claim every other in in_order { result.has(other) }
+  claim every other in result { other == center or in_order.has(other) }
+  claim if is_rising(in_order) { is_rising(result) }
+
+  last = in_order.last() else return [center]
+  if last <= center {
+    in_order + [center]
+  } else {
+    inserted(in_order[..in_order.size - 1], center) + [last]
+  }
+}
+
+pub spec fn means_of(groups: [List<Amount>], scale: Int) -> [Int] {
+  claim result.size == groups.size and is_rising(result)
+  claim every group in groups { result.has(mean(group, scale)) }
+
+  last = groups.last() else return []
+  inserted(means_of(groups[..groups.size - 1], scale), mean(last, scale))
+}
+
+pub spec fn spread_of_all(groups: [List<Amount>], scale: Int) -> Int {
+  groups.sum(group => spread_of(group, scale))
+}
+
+// However the totals are dealt out, it does no harm to move each one to the nearest mean.
+pub proof fn nearest_mean_is_no_worse(totals: [Amount], groups: [List<Amount>], scale: Int) {
+  require is_permutation(groups.flat_map(group => group), totals)
+  claim nearest_misses(totals, means_of(groups, scale), scale) <= spread_of_all(groups, scale)
+
+  centers = means_of(groups, scale)
+  dealt = groups.flat_map(group => group)
+  permutation_sum(dealt, totals, total => nearest_miss(total, centers, scale))
+  sum_by_pieces(dealt, groups, total => nearest_miss(total, centers, scale))
+  prove every group in groups {
+    nearest_misses(group, centers, scale) <= spread_of(group, scale)
+  } by {
+    prove centers.has(mean(group, scale))
+    sum_le(
+      group,
+      total => nearest_miss(total, centers, scale),
+      total => miss(total, mean(group, scale), scale),
+    )
+  }
+}
+
+// A total is nearest to the highest center if it's past halfway from the one before, and else
+// isn't.
+pub proof fn highest_center_takes_the_top(total: Amount, centers: [Int], scale: Int) {
+  require centers.size >= 2 and is_rising(centers)
+
+  spec top = centers.size - 1
+  claim nearest_miss(total, centers, scale)
+    == if 2 * total.units * scale >= centers[top - 1] + centers[top] {
+      miss(total, centers[top], scale)
+    } else {
+      nearest_miss(total, centers[..top], scale)
+    }
+
+  nearer_side(total, centers[top - 1], centers[top], scale)
+  if 2 * total.units * scale >= centers[top - 1] + centers[top] {
+    prove every center in centers[..top] {
+      miss(total, centers[top], scale) <= miss(total, center, scale)
+    } by {
+      nearer_side(total, center, centers[top], scale)
+    }
+  }
+}
