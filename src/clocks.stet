@@ -22,6 +22,9 @@ pub type ClockTable { changes: List<Change> }
 // Returns none if two changes are at the same instant. They may come in any order.
 pub fn ClockTable.of(changes: [Change]) -> ClockTable? {
   claim if result is some(clocks) { is_permutation(clocks.changes, changes) }
+  claim (result is not none) == every i in 0..changes.size {
+    every j in 0..i { changes[i].at != changes[j].at }
+  }
 
   in_order = changes.sorted_by(change => change.at)
   for i in 1..in_order.size {

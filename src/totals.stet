@@ -56,6 +56,11 @@ pub fn Totals.series(self) -> Series? {
       and every index, total in series.totals { total == @by_day.get(start + index) }
   }
 
+  claim if result is some(series) {
+    @by_day.any((day, _) => Date.from_day_number(day).year == series.first_year)
+      and @by_day.any((day, _) => Date.from_day_number(day).year == series.last_year)
+  }
+
   days = @by_day.keys()
   first_year = Date.from_day_number(try days.min()).year
   last_year = Date.from_day_number(try days.max()).year

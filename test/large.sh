@@ -16,3 +16,10 @@ printf 'from,offset\n1949-01-01T00:00Z,+01:00\n2000-01-01T00:00Z,-03:30\n' > clo
 test "$(grep -c '^<rect class="day' century.svg)" = 36525
 test "$(grep -c '^<rect class="day"' century.svg)" = 33600
 test "$(grep '^<rect class="day"' century.svg | grep -o 'fill="#[0-9a-f]*"' | sort -u | wc -l)" -eq 9
+
+# Every event's hour keeps it on its own date, so awk can total the days too, in cents.
+awk -F '[T,.]' 'NR > 1 { cents[$1] += $3 * 100 + $4 }
+  END { for (day in cents) printf "%s %d\n", day, cents[day] }' events.csv | sort > expected
+sed -n 's/^<rect class="day" .*<title>... \([0-9-]*\): \([0-9,.]*\)<.*/\1 \2/p' century.svg | tr -d , |
+  awk '{ printf "%s %.0f\n", $1, $2 * 100 }' > drawn
+cmp expected drawn
