@@ -100,7 +100,7 @@ fn Score.beats(self, other: Score) -> Bool {
 
 // The distinct totals in rising order. Classes are runs of these, so equal totals are never split.
 // `days_before[i]` and `sum_before[i]` cover the days whose totals are below `values[i]`, and each
-// has one more entry that covers all the days.
+// has one more entry that covers all the days. The proofs' terms are in least_spread.stet.
 type Levels {
   values: List<Amount>,
   days_before: List<Int>,
@@ -218,6 +218,8 @@ fn Groupings.solve(edit self, levels: Levels, fewer: [Score], ends: Span, starts
   }
 
   best = @last_starts[end]
+
+  // The middle end has tried all of `starts`, which is what lets the two halves skip some.
   prove levels.is_best(fewer, starts, end, best, @scores[end])
   @solve(levels, fewer, Span { ..ends, last: end - 1 }, Span { ..starts, last: best })
   @solve(levels, fewer, Span { ..ends, first: end + 1 }, Span { ..starts, first: best })
@@ -257,7 +259,6 @@ fn Levels.trace_back(
   var found = List<Class>(), end = size
   for left, starts in reverse last_starts {
     invariant left <= end <= size and (left > 0 or end == 0)
-    invariant found.size == last_starts.size - left
     invariant spread_within(found, @totals) + @spread_at(rounds[left][end], end) == least
     invariant are_rising(found)
     invariant every class in found { end < size and @values[end] <= class.low }
@@ -298,7 +299,6 @@ pub fn natural_classes(totals: [Amount], wanted: ClassCount) -> Classes {
   for count in 1..min(wanted, size) + 1 {
     invariant last_starts.size == count - 1
     invariant levels.is_solved(rounds, last_starts) and scores == rounds[count - 1]
-    invariant every score in scores { score.is_exact(levels.scale()) }
 
     var groupings = Groupings {
       scores: List.filled(size + 1, Score.zero()),

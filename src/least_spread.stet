@@ -89,7 +89,6 @@ proof fn run_is_tallied(levels: Levels, start: Int, end: Int) {
   claim 0 < levels.run(start, end).size <= levels.totals.size
 
   tallies_of_range(levels.totals, levels.edge(start), levels.edge(end))
-  prove levels.run(start, end).has(levels.values[start])
 }
 
 proof fn worth_adds_up(before: Score, after: Score, group: [Amount], scale: Int) {
@@ -102,7 +101,6 @@ proof fn worth_adds_up(before: Score, after: Score, group: [Amount], scale: Int)
   spread.spread_from_sums(group, scale)
   spread.mean_is_exact(group, scale)
   worth = before.worth(scale) + mean(group, scale) * sum_of(group) * scale
-  prove after.denominator.value() > 0
   prove worth * after.denominator.value() == after.numerator.value() * scale * scale
 }
 
@@ -138,7 +136,6 @@ proof fn higher_score_is_worth_more(levels: Levels, a: Score, b: Score) {
   spread.factorial_is_scale(levels.totals.size)
   lead = a.numerator.value() * b.denominator.value() - b.numerator.value() * a.denominator.value()
   denominators = a.denominator.value() * b.denominator.value()
-  prove denominators > 0 and scale * scale > 0
   prove (a.worth(scale) - b.worth(scale)) * denominators == lead * (scale * scale)
 }
 
@@ -148,7 +145,6 @@ proof fn later_end_favors_later_start(levels: Levels, a: Int, b: Int, c: Int, d:
   claim levels.spread_in(a, c) + levels.spread_in(b, d)
     <= levels.spread_in(a, d) + levels.spread_in(b, c)
 
-  run_is_tallied(levels, b, c)
   spread.factorial_is_scale(levels.totals.size)
   spread.quadrangle(
     levels.totals,
@@ -296,7 +292,6 @@ proof fn highest_center_takes_a_run(levels: Levels, centers: [Int], cut: Int, en
   } by {
     run_has_its_levels(levels, 0, cut)
     spread.factorial_is_scale(levels.totals.size)
-    mul_monotonic(total.units, levels.edge(cut - 1), scale)
     spread.highest_center_takes_the_top(total, centers, scale)
   }
 
@@ -304,8 +299,6 @@ proof fn highest_center_takes_a_run(levels: Levels, centers: [Int], cut: Int, en
     nearest_miss(total, centers, scale) == miss(total, centers[top], scale)
   } by {
     spread.factorial_is_scale(levels.totals.size)
-    mul_monotonic(levels.edge(cut), total.units, scale)
-    spread.highest_center_takes_the_top(total, centers, scale)
   }
 }
 
@@ -359,8 +352,6 @@ proof fn no_grouping_does_better(
   claim levels.spread_at(rounds[last_starts.size][size], size)
     <= spread_of_all(groups, levels.scale())
 
-  prove levels.totals.has(levels.values[0])
-  prove groups.size > 0
   prove levels.run(0, size) == levels.totals
   no_centers_do_better(
     levels,

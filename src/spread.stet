@@ -15,18 +15,7 @@ pub spec fn factorial(n: Int) -> Int {
 pub proof fn factorial_is_scale(days: Int) {
   claim is_scale(factorial(days), days)
 
-  if days > 0 {
-    factorial_is_scale(days - 1)
-    prove every count in 1..=days { factorial(days) % count == 0 } by {
-      quotient = if count == days {
-        factorial(days - 1)
-      } else {
-        factorial(days - 1) / count * days
-      }
-
-      division_is_unique(factorial(days), count, quotient, 0)
-    }
-  }
+  if days > 0 { factorial_is_scale(days - 1) }
 }
 
 pub spec fn sum_of(group: [Amount]) -> Int { group.sum(total => total.units) }
@@ -59,8 +48,6 @@ proof fn misses_expand(group: [Amount], center: Int, scale: Int) {
 pub proof fn mean_is_exact(group: [Amount], scale: Int) {
   require is_scale(scale, group.size)
   claim mean(group, scale) * group.size == sum_of(group) * scale
-
-  if group.size > 0 { prove scale / group.size * group.size == scale }
 }
 
 // The search works spread out this way.
@@ -69,7 +56,6 @@ pub proof fn spread_from_sums(group: [Amount], scale: Int) {
   claim spread_of(group, scale)
     == misses(group, 0, scale) - mean(group, scale) * sum_of(group) * scale
 
-  mean_is_exact(group, scale)
   misses_expand(group, mean(group, scale), scale)
 }
 
@@ -81,9 +67,10 @@ pub proof fn no_center_beats_the_mean(group: [Amount], center: Int, scale: Int) 
   mean_is_exact(group, scale)
   misses_expand(group, middle, scale)
   misses_expand(group, center, scale)
+
+  // Moving the center away from the mean adds the square of that distance for each total.
   prove misses(group, center, scale) - spread_of(group, scale)
     == group.size * ((center - middle) * (center - middle))
-  mul_nonnegative(group.size, (center - middle) * (center - middle))
 }
 
 // The totals from `low` units up to, but not including, `high`.
@@ -110,14 +97,11 @@ proof fn mean_is_between(group: [Amount], low: Int, high: Int, scale: Int) {
   require every total in group { low <= total.units <= high }
   claim low * scale <= mean(group, scale) <= high * scale
 
-  mean_is_exact(group, scale)
   sum_bounds(group, total => total.units, low, high)
-  mul_monotonic(low * group.size, sum_of(group), scale)
-  mul_monotonic(sum_of(group), high * group.size, scale)
 }
 
 // A total is nearer to the center that's on its side of halfway between them.
-pub proof fn nearer_side(total: Amount, lower: Int, higher: Int, scale: Int) {
+proof fn nearer_side(total: Amount, lower: Int, higher: Int, scale: Int) {
   require lower <= higher
   claim if 2 * total.units * scale <= lower + higher {
     miss(total, lower, scale) <= miss(total, higher, scale)
@@ -126,9 +110,6 @@ pub proof fn nearer_side(total: Amount, lower: Int, higher: Int, scale: Int) {
   claim if 2 * total.units * scale >= lower + higher {
     miss(total, higher, scale) <= miss(total, lower, scale)
   }
-
-  prove miss(total, lower, scale) - miss(total, higher, scale)
-    == (higher - lower) * (2 * total.units * scale - lower - higher)
 }
 
 // The quadrangle inequality: two ranges that overlap have no more spread than their union and their
@@ -146,14 +127,9 @@ pub proof fn quadrangle(totals: [Amount], a: Int, b: Int, c: Int, d: Int, scale:
       miss(total, inner, scale) <= miss(total, outer, scale)
     } by {
       mul_monotonic(c, total.units, scale)
-      nearer_side(total, outer, inner, scale)
+      nearer_side(total, outer, inner, scale)  // These totals are above both means.
     }
 
-    sum_le(
-      between(totals, c, d),
-      total => miss(total, inner, scale),
-      total => miss(total, outer, scale),
-    )
     no_center_beats_the_mean(between(totals, a, c), outer, scale)
     no_center_beats_the_mean(between(totals, b, d), inner, scale)
     misses_split(totals, a, c, d, outer, scale)
@@ -163,14 +139,9 @@ pub proof fn quadrangle(totals: [Amount], a: Int, b: Int, c: Int, d: Int, scale:
       miss(total, inner, scale) <= miss(total, outer, scale)
     } by {
       mul_monotonic(total.units, b, scale)
-      nearer_side(total, inner, outer, scale)
+      nearer_side(total, inner, outer, scale)  // These totals are below both means.
     }
 
-    sum_le(
-      between(totals, a, b),
-      total => miss(total, inner, scale),
-      total => miss(total, outer, scale),
-    )
     no_center_beats_the_mean(between(totals, a, c), inner, scale)
     no_center_beats_the_mean(between(totals, b, d), outer, scale)
     misses_split(totals, a, b, d, outer, scale)
@@ -246,7 +217,6 @@ pub proof fn nearest_mean_is_no_worse(totals: [Amount], groups: [List<Amount>], 
 
   centers = means_of(groups, scale)
   dealt = groups.flat_map(group => group)
-  permutation_sum(dealt, totals, total => nearest_miss(total, centers, scale))
   sum_by_pieces(dealt, groups, total => nearest_miss(total, centers, scale))
   prove every group in groups {
     nearest_misses(group, centers, scale) <= spread_of(group, scale)
@@ -272,13 +242,4 @@ pub proof fn highest_center_takes_the_top(total: Amount, centers: [Int], scale: 
     } else {
       nearest_miss(total, centers[..top], scale)
     }
-
-  nearer_side(total, centers[top - 1], centers[top], scale)
-  if 2 * total.units * scale >= centers[top - 1] + centers[top] {
-    prove every center in centers[..top] {
-      miss(total, centers[top], scale) <= miss(total, center, scale)
-    } by {
-      nearer_side(total, center, centers[top], scale)
-    }
-  }
 }
