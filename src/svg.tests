@@ -53,6 +53,22 @@ test "each year has a band of its own, below the legend and on the page" {
   }
 }
 
+test "no key of the legend covers another, or runs off the page" {
+  scale = each(1, 100_000_000_000)
+  page = drawn(List.filled_by(18, i => (date(2024, 1, i + 1), i * scale)), :monday, 9)
+  var end = picture.Point { x: 0, y: 0 }
+  for key in page.all_of("key") {
+    [.., label] = key.elements else panic("a key has a label")
+    symbol_left = label.origin.x - 7
+    expect label.start().y > end.y + text_height
+      or (label.start().y == end.y and symbol_left > end.x)
+
+    // A character of this font averages over 5 pixels.
+    end = picture.Point { ..label.start(), x: label.start().x + 5 * label.text.size }
+    expect end.x < page.width
+  }
+}
+
 fn is_clear_of(later: Element, earlier: Element) -> Bool {
   later.start().x > earlier.end().x or later.start().y > earlier.end().y
 }
