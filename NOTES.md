@@ -22,7 +22,7 @@
 - Column names ignore case and spaces around them. Other columns and blank rows are ignored.
 - A column that's read can't be named twice, and every row has as many cells as the header.
 - A blank amount is an error, and not a zero. So is a file with no events.
-- A leap second belongs to the minute that it ends.
+- A leap second belongs to the minute that it ends, and 24:00 is the next date's 00:00.
 - Two rows of the clock table can't have the same instant.
 - Zero is classed and colored like any other total. Days with no data are in no class.
 - One set of classes covers all the years, and streaks and records carry on from year to year.

@@ -52,23 +52,42 @@ event that needs the table and is before its first row is refused.
     2024-03-31T01:00Z,+02:00
 
 ## What's proved
-These are about the calendar that the program works out, before it's written as SVG.
+These are about the calendar that the program works out. They start from times and amounts that have
+been read, and stop before anything is turned into pixels or text.
 - Every date of a year has exactly one cell, in its weekday's row, and no two share a place.
 - A cell's color depends only on its total, and a larger total is no lighter in red, green or blue.
   A day with no data has a color that no total has, including zero.
 - A timestamp goes to the day that the clock change in force and the starting hour give.
 - Adding an amount changes that day's total by exactly that much, and no other day's. Every day's
-  total reaches the calendar.
-- The streak that's found is unbroken, and none is longer.
-- The days that are found as records are exactly those above zero that beat every earlier day.
-- An outline around a run of cells encloses those cells and no others.
+  total reaches the calendar, which runs from the first event's year to the last one's.
+- Two days with data share a color just when they're in the same class. Each class's lowest total,
+  highest total and count of days are true.
+- No other way of dealing the days into that many classes has less spread. There are as many classes
+  as were asked for, unless every distinct total already has its own.
+- The longest streak is unbroken, none is longer, and none that's as long is earlier. The other
+  streaks are all those of 5 days or more, at their full length.
+- Splitting streaks at New Year loses no day and adds none.
+- An outline from one date of a year to another encloses those dates' cells and no others, whichever
+  day the week starts on.
+- The cells that are marked as records are exactly those above zero that beat every earlier day. The
+  best day is the first to reach the highest total, if that's above zero.
+
+The proof of least spread is in src/spread.stet and src/least_spread.stet, and none of it runs.
 
 ## What's only tested
-- That the classes have the least spread. They're compared with exhaustive searches.
 - Reading the CSV files and the command line, and saving the picture whole or not at all.
-- Which of two equally long streaks wins, splitting a streak at New Year, and giving each record
-  its diamond or star.
-- The code that hands each part's results to the next.
-- The SVG itself. Its cells' dates, places, totals and colors are compared with a simple model.
+- Handing each row to the clock and the totals, and the options to the calendar.
+- All of the drawing, including which dates it asks to have outlined. The tests read the SVG back, and
+  compare these with simple models:
+  - each cell's date, place, total and color, and the spread of the colors that are drawn
+  - the days that each outline encloses, and that each thread, ring, diamond and star is on
+  - where each year's band is, and the names of the years, months and weekdays
+  - the legend's colors, ranges, counts and dates
 
-Other indexes and arithmetic are checked at run time.
+No test renders the picture. The style sheet is only checked for lines that wouldn't show and fills
+that would hide a color, and the width of text is an estimate.
+
+## What's checked at run time
+Other indexes and arithmetic, and what one function requires of another, such as a year that's in the
+calendar. If one of those checks failed, the program would stop without writing a picture. The proofs
+don't rule that out, and say nothing about time or memory.
