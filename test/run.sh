@@ -29,6 +29,9 @@ cmp printed.svg saved.svg
 expect_exit 2 "$PROGRAM" events.csv --out events.csv
 expect_text events.csv time,amount
 
+expect_exit 2 "$PROGRAM" --out events.csv < events.csv
+expect_text events.csv time,amount
+
 expect_exit 2 "$PROGRAM" missing
 expect_text err 'no such file or folder'
 
