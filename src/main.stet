@@ -36,8 +36,14 @@ fn bad_input(file: cli.File?, problem: BadInput) -> Failure {
   Failure { exit_code: 1, message: "{name}{line}: {problem.message}" }
 }
 
-fn would_overwrite(out: Path?, source: Path?) -> Bool {
-  out is some(written) and source is some(read) and io.is_same_file(written, read)
+// Standard input may be redirected from a file. A terminal can safely be both input and output.
+fn would_overwrite_input(options: Options) -> Bool {
+  out = options.out?.path() else return false
+  if io.stat(out)?.kind != some(:file) { return false }
+
+  events: Path = options.events?.path() else "/dev/stdin"
+  io.is_same_file(out, events)
+    or (options.clocks is some(clocks) and io.is_same_file(out, clocks.path()))
 }
 
 fn read_map(options: Options) -> HeatMap {
@@ -54,13 +60,12 @@ fn read_map(options: Options) -> HeatMap {
 }
 
 fn run(options: Options) {
-  out = options.out?.path()
-  if would_overwrite(out, options.events?.path()) or would_overwrite(out, options.clocks?.path()) {
+  if would_overwrite_input(options) {
     fail Failure { exit_code: 2, message: "--out names an input file" }
   }
 
   picture = svg.draw(read_map(options), options.title)
-  io.save_or_print(out, add => add(picture)) catch e {
+  io.save_or_print(options.out?.path(), add => add(picture)) catch e {
     fail Failure { exit_code: 3, message: "couldn't write the picture: {e}" }
   }
 }
