@@ -35,5 +35,8 @@ expect_text events.csv time,amount
 expect_exit 2 "$PROGRAM" missing
 expect_text err 'no such file or folder'
 
+ln -s loop loop
+expect_exit 3 "$PROGRAM" events.csv --out loop
+
 expect_exit 0 "$PROGRAM" --help
 expect_text out usage
