@@ -35,8 +35,23 @@ expect_text events.csv time,amount
 expect_exit 2 "$PROGRAM" missing
 expect_text err 'no such file or folder'
 
+# Whatever is wrong with a path, the exit code says whether it was an input or the output.
+mkdir folder
 ln -s loop loop
-expect_exit 3 "$PROGRAM" events.csv --out loop
+ln -s missing/file dangling
+for bad in missing/file folder saved.svg/file dangling "$(printf '%0300d' 0)" loop loop/file; do
+  for out in saved.svg new.svg; do
+    expect_exit 2 "$PROGRAM" "$bad" --out "$out"
+    expect_exit 2 "$PROGRAM" events.csv --clocks "$bad" --out "$out"
+  done
+
+  expect_exit 3 "$PROGRAM" events.csv --out "$bad"
+  expect_text err "couldn't write the picture"
+  expect_exit 3 "$PROGRAM" --out "$bad" < events.csv
+done
+
+cmp printed.svg saved.svg
+test ! -e new.svg
 
 expect_exit 0 "$PROGRAM" --help
 expect_text out usage
