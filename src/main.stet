@@ -36,10 +36,15 @@ fn bad_input(file: cli.File?, problem: BadInput) -> Failure {
   Failure { exit_code: 1, message: "{name}{line}: {problem.message}" }
 }
 
+fn unwritable(reason: io.Error) -> Failure {
+  Failure { exit_code: 3, message: "couldn't write the picture: {reason}" }
+}
+
 // Standard input may be redirected from a file. A terminal can safely be both input and output.
 fn would_overwrite_input(options: Options) -> Bool {
   out = options.out?.path() else return false
-  if io.stat(out)?.kind != some(:file) { return false }
+  existing = io.stat(out) catch e { fail unwritable(e) }
+  if existing?.kind != some(:file) { return false }
 
   events: Path = options.events?.path() else "/dev/stdin"
   io.is_same_file(out, events)
@@ -65,9 +70,7 @@ fn run(options: Options) {
   }
 
   picture = svg.draw(read_map(options), options.title)
-  io.save_or_print(options.out?.path(), add => add(picture)) catch e {
-    fail Failure { exit_code: 3, message: "couldn't write the picture: {e}" }
-  }
+  io.save_or_print(options.out?.path(), add => add(picture)) catch e { fail unwritable(e) }
 }
 
 fn main() -> u8 {
