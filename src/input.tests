@@ -47,6 +47,17 @@ test "24:00 begins the next date, even if the calendar has none" {
   }
 }
 
+// Whether an event is moved into 2017 by a clock that goes an hour forward at the end of 2016.
+fn is_moved(event: Str, change: Str) -> Bool {
+  rows = "from,offset\n2016-01-01T00:00Z,+00:00\n{change},+01:00"
+  series = read_events("time,amount\n{event},1", LocalDays { clocks: read_clock_table(rows) })
+  series.first_year == 2017
+}
+
+test "a clock change doesn't move an event that's earlier in the same second" {
+  expect not is_moved("2016-12-31T23:30:00.1Z", "2016-12-31T23:30:00.9Z")
+}
+
 test parse_offset {
   "+00:00"    => some(0)
   "+05:45"    => some(20_700)
