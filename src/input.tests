@@ -58,6 +58,33 @@ test "a clock change doesn't move an event that's earlier in the same second" {
   expect not is_moved("2016-12-31T23:30:00.1Z", "2016-12-31T23:30:00.9Z")
 }
 
+// From the earliest to the latest. Each has two spellings.
+const close_instants: List<(Text, Text)> = [
+  ("2016-12-31T23:59:58.999999999Z", "20161231T235958.999999999Z"),
+  ("2016-12-31T23:59:59Z", "2016-12-31T23:59:59.000Z"),
+  ("2016-12-31T23:59:59.000000001Z", "2016-12-31T18:59:59.000000001-05"),
+  ("2016-12-31T23:59:59.000999999Z", "2016-12-31 23:59:59.000999999 +0000"),
+  ("2016-12-31T23:59:59.001Z", "2016-12-31T23:59:59.001000Z"),
+  ("2016-12-31T23:59:59.9Z", "2017-01-01T00:59:59.90+01:00"),
+  ("2016-12-31T23:59:60Z", "2017-01-01T05:29:60+05:30"),
+  ("2016-12-31T23:59:60.5Z", "20161231T235960.5Z"),
+]
+
+test "a clock change moves just the events that are at or after its instant" {
+  (event, change) = (each(0..close_instants.size), each(0..close_instants.size))
+  expect is_moved(close_instants[event].0, close_instants[change].1) == (event >= change)
+}
+
+test "two rows of a clock table clash just if they're at the same instant" {
+  (a, b) = (each(0..close_instants.size), each(0..close_instants.size))
+  rows = "from,offset\n{close_instants[a].0},+00:00\n{close_instants[b].1},+01:00"
+  if a == b {
+    expect read_clock_table(rows) fails BadInput { line: none, .. }
+  } else {
+    _ = read_clock_table(rows)
+  }
+}
+
 test parse_offset {
   "+00:00"    => some(0)
   "+05:45"    => some(20_700)
