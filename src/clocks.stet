@@ -11,8 +11,16 @@ pub type Offset = Int where -seconds_per_day < it < seconds_per_day
 // in the years 0 to 9999, moved from one offset to another.
 pub type Seconds = Int where -(1 << 40) <= it <= 1 << 40
 
-// From the instant when UTC reads `at`, the user's clock is `offset` ahead of it.
-pub data Change { at: Seconds, offset: Offset }
+// A leap second counts as more of the second before it, which keeps it in its minute and in order.
+pub type Nanos = Int where 0 <= it < 2_000_000_000
+
+// What UTC reads, and how far it is into that second.
+pub data Instant { second: Seconds, nanos: Nanos = 0 }
+
+pub Instant is Ordered
+
+// From this instant on, the user's clock is `offset` ahead of UTC.
+pub data Change { at: Instant, offset: Offset }
 
 pub type ClockTable { changes: List<Change> }
   claim every i in 0..@changes.size {
@@ -35,12 +43,12 @@ pub fn ClockTable.of(changes: [Change]) -> ClockTable? {
 }
 
 // Whether this is the latest change at or before the instant.
-spec fn is_in_force(change: Change, changes: [Change], instant: Int) -> Bool {
+spec fn is_in_force(change: Change, changes: [Change], instant: Instant) -> Bool {
   change.at <= instant and every other in changes { other.at <= change.at or other.at > instant }
 }
 
 // Returns none if the table begins after this instant.
-fn ClockTable.offset_at(self, instant: Int) -> Offset? {
+fn ClockTable.offset_at(self, instant: Instant) -> Offset? {
   claim (result is none) == every change in @changes { change.at > instant }
   claim every change in @changes {
     if is_in_force(change, @changes, instant) { result == some(change.offset) }
@@ -54,7 +62,7 @@ fn ClockTable.offset_at(self, instant: Int) -> Offset? {
 pub type Stamp =
   | date(Date)                               // 2024-03-31
   | local(reading: Seconds)                  // 2024-03-31T02:30
-  | zoned(reading: Seconds, offset: Offset)  // 2024-03-31T02:30+01:00
+  | zoned(instant: Instant, offset: Offset)  // 2024-03-31T02:30+01:00
 
 pub table Unplaced | message: Str {
   before_table     | "the time is before the first row of the clock table"
@@ -75,12 +83,12 @@ pub fn LocalDays.day_of(self, stamp: Stamp) -> DayNumber {
   claim match stamp {
     :date(date) => succeeds and result == date.day_number()
     :local(reading) => if succeeds { is_during(reading, result, @start) }
-    :zoned(reading, offset) => if succeeds {
+    :zoned(instant, offset) => if succeeds {
       match @clocks {
-        none => is_during(reading, result, @start)
+        none => is_during(instant.second + offset, result, @start)
         some(clocks) => every change in clocks.changes {
-          if is_in_force(change, clocks.changes, reading - offset) {
-            is_during(reading - offset + change.offset, result, @start)
+          if is_in_force(change, clocks.changes, instant) {
+            is_during(instant.second + change.offset, result, @start)
           }
         }
       }
@@ -89,19 +97,17 @@ pub fn LocalDays.day_of(self, stamp: Stamp) -> DayNumber {
 
   // A time in the years 1 to 9998 is only refused if the table begins after it.
   claim if stamp is :local(reading) and is_mid_calendar(reading) { succeeds }
-  claim if stamp is :zoned(reading, offset) and is_mid_calendar(reading) {
-    fails
-      == (@clocks is some(clocks) and clocks.changes.all(change => change.at > reading - offset))
+  claim if stamp is :zoned(instant, offset) and is_mid_calendar(instant.second + offset) {
+    fails == (@clocks is some(clocks) and clocks.changes.all(change => change.at > instant))
   }
 
   local_reading: Int = match stamp {
     :date(date) => return date.day_number()
     :local(reading) => reading
-    :zoned(reading, offset) => if @clocks is some(clocks) {
-      instant = reading - offset
-      instant + (clocks.offset_at(instant) else fail Unplaced.before_table)
+    :zoned(instant, offset) => if @clocks is some(clocks) {
+      instant.second + (clocks.offset_at(instant) else fail Unplaced.before_table)
     } else {
-      reading
+      instant.second + offset
     }
   }
 

@@ -4,6 +4,8 @@ fn reading(text: Str) -> Seconds {
   (time.parse("{text}Z") else panic("that's a time")).seconds()
 }
 
+fn instant(utc: Str) -> Instant { Instant { second: reading(utc) } }
+
 fn with_changes(changes: [Change], start: time.Hour) -> LocalDays {
   LocalDays { clocks: ClockTable.of(changes) else panic("the instants differ"), start }
 }
@@ -11,11 +13,11 @@ fn with_changes(changes: [Change], start: time.Hour) -> LocalDays {
 // The rows are out of order on purpose.
 fn in_berlin(utc: Str, start: time.Hour) -> Text {
   changes = [
-    Change { at: reading("2024-10-27T01:00:00"), offset: hour },
-    Change { at: reading("2024-01-01T00:00:00"), offset: hour },
-    Change { at: reading("2024-03-31T01:00:00"), offset: 2 * hour },
+    Change { at: instant("2024-10-27T01:00:00"), offset: hour },
+    Change { at: instant("2024-01-01T00:00:00"), offset: hour },
+    Change { at: instant("2024-03-31T01:00:00"), offset: 2 * hour },
   ]
-  "{Date.from_day_number(with_changes(changes, start).day_of(:zoned(reading(utc), 0)))}"
+  "{Date.from_day_number(with_changes(changes, start).day_of(:zoned(instant(utc), 0)))}"
 }
 
 test in_berlin {
@@ -42,14 +44,18 @@ test "a day whose first hour is repeated has both" {
 
 test "the wall clock decides when it goes back across the start of the day" {
   // St. John's went from 00:01 back to 23:01.
-  change = reading("2006-10-29T02:31:00")
-  days = with_changes([Change { at: 0, offset: -9000 }, Change { at: change, offset: -12_600 }], 0)
-  expect "{Date.from_day_number(days.day_of(:zoned(change - 1, 0)))}" == "2006-10-29"
+  change = instant("2006-10-29T02:31:00")
+  days = with_changes(
+    [Change { at: Instant { second: 0 }, offset: -9000 }, Change { at: change, offset: -12_600 }],
+    0,
+  )
+  expect "{Date.from_day_number(days.day_of(:zoned(instant("2006-10-29T02:30:59"), 0)))}"
+    == "2006-10-29"
   expect "{Date.from_day_number(days.day_of(:zoned(change, 0)))}" == "2006-10-28"
 }
 
 test "with no table, a timestamp's own clock is used" {
-  expect LocalDays {}.day_of(:zoned(23 * hour, -5 * hour)) == 0
+  expect LocalDays {}.day_of(:zoned(instant("1970-01-02T04:00:00"), -5 * hour)) == 0
   expect LocalDays {}.day_of(:local(-1)) == -1
 }
 
@@ -61,5 +67,6 @@ test "a time that can't be placed is refused" {
 }
 
 test "a table can't change the clock twice at one instant" {
-  expect ClockTable.of([Change { at: 5, offset: 0 }, Change { at: 5, offset: hour }]) is none
+  at = Instant { second: 5 }
+  expect ClockTable.of([Change { at, offset: 0 }, Change { at, offset: hour }]) is none
 }

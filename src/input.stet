@@ -2,7 +2,7 @@
 import csv
 import time
 import zone
-import ./clocks { Change, ClockTable, LocalDays, Offset, Seconds, Stamp }
+import ./clocks { Change, ClockTable, Instant, LocalDays, Offset, Seconds, Stamp }
 import ./totals { Amount, Series, Totals }
 
 // What's wrong with a file. It has no line if it's about the file as a whole.
@@ -58,15 +58,22 @@ fn parse_stamp(text: Str) -> Stamp? {
   separator = text.find_in(date_end) else return :date(written.date)
   clock = text[separator + 1..text.skip(separator + 1, clock_bytes)]
   var reading = Seconds(written.date.at(written.time).seconds())
+  var nanos = written.time.ms * 1_000_000 + parsed.extra_nanos
 
   // The parser moves a leap second to the next minute, which may be on the next day.
-  if clock.ends_with("60") { reading -= 1 }
+  if clock.ends_with("60") {
+    reading -= 1
+    nanos += 1_000_000_000
+  }
 
   // It has no year 10000, so it holds 9999-12-31T24:00 back in the second before.
-  if clock.starts_with("24") and written.time.hour == 23 { reading += 1 }
+  if clock.starts_with("24") and written.time.hour == 23 {
+    reading += 1
+    nanos = 0
+  }
 
   if parsed.offset is some(offset) {
-    :zoned(reading, try Offset.of(offset))
+    :zoned(Instant { second: reading - offset, nanos }, try Offset.of(offset))
   } else {
     :local(reading)
   }
@@ -83,11 +90,11 @@ fn parse_offset(text: Str) -> Offset? {
 pub fn read_clock_table(file: [u8]) -> ClockTable {
   var changes = List<Change>()
   each_row(file, "from", "offset", (line, from, offset_text) => {
-    some(:zoned(reading, written_offset)) =
+    some(:zoned(at, _)) =
       parse_stamp(from) else fail bad_line(line, "expected an instant such as 2024-03-31T01:00Z")
     offset = parse_offset(offset_text)
       else fail bad_line(line, "expected an offset such as +02:00 or -03:30")
-    changes.push(Change { at: reading - written_offset, offset })
+    changes.push(Change { at, offset })
   })
 
   if changes.is_empty() { fail BadInput { message: "the clock table has no rows" } }
