@@ -94,6 +94,7 @@ pub fn HeatMap.parts_in(self, year: time.Year, in_order: [Streak]) -> List<(Date
 // The outline of the cells from one date to another.
 pub fn HeatMap.outline_of(self, first: Date, last: Date) -> List<Polygon> {
   require first.year == last.year
+  claim every polygon in result { outline.follows_the_grid(polygon) }
   claim every date: Date {
     if date.year == first.year {
       outline.encloses(result, place_of(date, @week_start)) == is_between(date, first, last)

@@ -7,7 +7,15 @@ pub data Corner { x: Int, y: Int }
 // The last corner joins back to the first, and every side is level or upright.
 pub type Polygon = List<Corner>
 
-// How many of a polygon's sides a line crosses, going left from the middle of a cell.
+pub spec fn follows_the_grid(polygon: [Corner]) -> Bool {
+  every i, from in polygon {
+    to = polygon[(i + 1) % polygon.size]
+    (from.x == to.x or from.y == to.y) and 0 <= from.x <= grid.column_count and 0 <= from.y <= 7
+  }
+}
+
+// How many of a polygon's sides a line crosses, going left from the middle of a cell. It's only
+// right for a polygon that follows the grid.
 spec fn crossings(polygon: [Corner], cell: Place) -> Int {
   range_list(0, polygon.size).count(i => {
     from = polygon[i]
@@ -23,6 +31,7 @@ pub spec fn encloses(polygons: [Polygon], cell: Place) -> Bool {
 // Returns one polygon, or two if the run wraps to the next week and its parts share no side.
 pub fn around(first: Place, last: Place) -> List<Polygon> {
   require first.slot() <= last.slot()
+  claim every polygon in result { follows_the_grid(polygon) }
 
   // The outline encloses the run's cells, and no others.
   claim every cell: Place {
