@@ -21,6 +21,12 @@ pub fn Place.slot(self) -> Int { @column * 7 + @row }
 // The weekday that a row is labeled with, from 1 for Monday to 7 for Sunday.
 pub fn WeekStart.weekday_in(self, row: Row) -> Int {
   claim 1 <= result <= 7
+  claim if row == 0 {
+    result == match self {
+      :monday => 1
+      :sunday => 7
+    }
+  }
 
   (@weekday - 1 + row) % 7 + 1
 }
