@@ -19,6 +19,13 @@ pub data Instant { second: Seconds, nanos: Nanos = 0 }
 
 pub Instant is Ordered
 
+// The claims below rely on this, which depends on the order of the fields.
+claim every a: Instant {
+  every b: Instant {
+    if a.second < b.second { a < b }
+  }
+}
+
 // From this instant on, the user's clock is `offset` ahead of UTC.
 pub data Change { at: Instant, offset: Offset }
 
@@ -50,6 +57,7 @@ spec fn is_in_force(change: Change, changes: [Change], instant: Instant) -> Bool
 // Returns none if the table begins after this instant.
 fn ClockTable.offset_at(self, instant: Instant) -> Offset? {
   claim (result is none) == every change in @changes { change.at > instant }
+  claim result is none or @changes.any(change => is_in_force(change, @changes, instant))
   claim every change in @changes {
     if is_in_force(change, @changes, instant) { result == some(change.offset) }
   }
@@ -74,7 +82,10 @@ spec fn is_during(reading: Int, day: Int, start: Int) -> Bool {
   day * 86_400 + start * 3600 <= reading < (day + 1) * 86_400 + start * 3600
 }
 
-spec fn is_mid_calendar(reading: Int) -> Bool { -62_135_596_800 <= reading < 253_370_764_800 }
+// Whether it shows this reading during any day from 0000-01-01 to 9999-12-31.
+spec fn is_in_calendar(reading: Int, start: Int) -> Bool {
+  -62_167_219_200 <= reading - start * 3600 < 253_402_300_800
+}
 
 // How the user tells the time. With no table, each timestamp's own clock is taken to be theirs.
 pub data LocalDays { clocks: ClockTable? = none, start: time.Hour = 0 }
@@ -95,10 +106,16 @@ pub fn LocalDays.day_of(self, stamp: Stamp) -> DayNumber {
     }
   }
 
-  // A time in the years 1 to 9998 is only refused if the table begins after it.
-  claim if stamp is :local(reading) and is_mid_calendar(reading) { succeeds }
-  claim if stamp is :zoned(instant, offset) and is_mid_calendar(instant.second + offset) {
-    fails == (@clocks is some(clocks) and clocks.changes.all(change => change.at > instant))
+  // A time is refused just if its day is outside the calendar, or the table begins after it.
+  claim if stamp is :local(reading) { succeeds == is_in_calendar(reading, @start) }
+  claim if stamp is :zoned(instant, offset) {
+    match @clocks {
+      none => succeeds == is_in_calendar(instant.second + offset, @start)
+      some(clocks) => succeeds == clocks.changes.any(
+        change => is_in_force(change, clocks.changes, instant)
+          and is_in_calendar(instant.second + change.offset, @start)
+      )
+    }
   }
 
   local_reading: Int = match stamp {
