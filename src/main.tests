@@ -40,6 +40,28 @@ test "it reads a file or standard input, and prints or saves" with scenarios {
   })
 }
 
+// A thorough run also damages these two files, to look for a panic.
+test "it reads files that use every part of their formats" with scenarios {
+  clock_rows = "\u{feff}Offset,Zone,From\r\n+00:53:28,LMT,1800-01-01T00Z\r\n"
+    + "-04:00,\"New York, summer\",2024-03-10T02:00:00.000-05:00\r\n"
+  event_rows = """
+    Time,Amount,Note
+    2024-W26-7,+.5,"a ""long"" run,
+    on two lines"
+    ,,
+    2024-182 24:00,1.5e3,
+    20240701T075960.5Z,-0.000001,
+    "2024-07-01T10:00:00,123456789+02:00[Europe/Berlin]",9223372036854.775807,Größe
+    """
+  files = [("events", event_rows), ("clocks", clock_rows[..])]
+  scenarios.run(main, autostart: false, files: files.map(x => (x.0, x.1.bytes)), () => {
+    picture = run_command("events --clocks clocks --day-start 4").stdout
+    expect picture.count(": no data<") == 364
+    expect picture.contains("Sun 2024-06-30: 1,500.499999<")
+    expect picture.contains("Mon 2024-07-01: 9,223,372,036,854.775807<")
+  })
+}
+
 test "a title can't add markup" with scenarios {
   with_tool(() => {
     picture = run_command("events --title '<b>R&D'").stdout
