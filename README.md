@@ -30,7 +30,8 @@ Open the picture in a browser, and point at a cell to see its date and total.
 | `-o`, `--out PATH` | Where to save the picture. It can't be an input | standard output |
 
 It exits with 1 for a mistake in an input, 2 for a wrong option or a file that can't be read, and 3
-if the picture can't be written.
+if the picture can't be written. It can't tell where a pipe's events came from, so
+`cat a.csv | tmp/main -o a.csv` replaces them with the picture.
 
 ## The inputs
 Both files have a header, and their rows may be in any order. In the events, a time is in ISO 8601:
@@ -54,10 +55,12 @@ event that needs the table and is before its first row is refused.
 ## What's proved
 These are about the calendar that the program works out. They start from times and amounts that have
 been read, and stop before anything is turned into pixels or text.
-- Every date of a year has exactly one cell, in its weekday's row, and no two share a place.
+- Every date of a year has exactly one cell, in its weekday's row, and no two share a place. The top
+  row is the weekday that was asked for.
 - A cell's color depends only on its total, and a larger total is no lighter in red, green or blue.
   A day with no data has a color that no total has, including zero.
-- A timestamp goes to the day that the clock change in force and the starting hour give.
+- A timestamp goes to the day that the clock change in force and the starting hour give. It's
+  refused just if it's before the clock table that it needs, or its day is outside the years 0 to 9999.
 - Adding an amount changes that day's total by exactly that much, and no other day's. Every day's
   total reaches the calendar, which runs from the first event's year to the last one's.
 - Two days with data share a color just when they're in the same class. Each class's lowest total,
@@ -67,8 +70,8 @@ been read, and stop before anything is turned into pixels or text.
 - The longest streak is unbroken, none is longer, and none that's as long is earlier. The other
   streaks are all those of 5 days or more, at their full length.
 - Splitting streaks at New Year loses no day and adds none.
-- An outline from one date of a year to another encloses those dates' cells and no others, whichever
-  day the week starts on.
+- An outline from one date of a year to another follows the lines of the grid, and encloses those
+  dates' cells and no others, whichever day the week starts on.
 - The cells that are marked as records are exactly those above zero that beat every earlier day. The
   best day is the first to reach the highest total, if that's above zero.
 
@@ -76,6 +79,7 @@ The proof of least spread is in src/spread.stet and src/least_spread.stet, and n
 
 ## What's only tested
 - Reading the CSV files and the command line, and saving the picture whole or not at all.
+- Refusing to save over an input, and the exit codes.
 - Handing each row to the clock and the totals, and the options to the calendar.
 - All of the drawing, including which dates it asks to have outlined. The tests read the SVG back, and
   compare these with simple models:
