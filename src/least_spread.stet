@@ -99,7 +99,7 @@ proof fn worth_adds_up(before: Score, after: Score, group: [Amount], scale: Int)
     == before.worth(scale) + misses(group, 0, scale) - spread_of(group, scale)
 
   spread.spread_from_sums(group, scale)
-  spread.mean_is_exact(group, scale)
+  spread.mean_is_exact(group, scale)  // So nothing below is rounded.
   worth = before.worth(scale) + mean(group, scale) * sum_of(group) * scale
   prove worth * after.denominator.value() == after.numerator.value() * scale * scale
 }
@@ -291,7 +291,7 @@ proof fn highest_center_takes_a_run(levels: Levels, centers: [Int], cut: Int, en
     nearest_miss(total, centers, scale) == nearest_miss(total, centers[..top], scale)
   } by {
     run_has_its_levels(levels, 0, cut)
-    spread.factorial_is_scale(levels.totals.size)
+    spread.factorial_is_scale(levels.totals.size)  // It's positive, so it keeps the totals' order.
     spread.highest_center_takes_the_top(total, centers, scale)
   }
 

@@ -65,6 +65,8 @@ pub proof fn no_center_beats_the_mean(group: [Amount], center: Int, scale: Int) 
 
   middle = mean(group, scale)
   mean_is_exact(group, scale)
+
+  // Expanded, the two sides differ only in the terms that have their centers.
   misses_expand(group, middle, scale)
   misses_expand(group, center, scale)
 
@@ -221,6 +223,7 @@ pub proof fn nearest_mean_is_no_worse(totals: [Amount], groups: [List<Amount>], 
   prove every group in groups {
     nearest_misses(group, centers, scale) <= spread_of(group, scale)
   } by {
+    // A group's own mean is one of the centers, so the nearest is no farther from any total.
     prove centers.has(mean(group, scale))
     sum_le(
       group,
