@@ -29,6 +29,8 @@ Open the picture in a browser, and point at a cell to see its date and total.
 | `--title TEXT` | The heading | A Year of Days |
 | `-o`, `--out PATH` | Where to save the picture. It can't be an input | standard output |
 
+A long title shrinks to stay on one line. A very long one, or one of very wide letters, may not fit.
+
 It exits with 1 for a mistake in an input, 2 for a wrong option or a file that can't be read, and 3
 if the picture can't be written. It can't tell where a pipe's events came from, so
 `cat a.csv | tmp/main -o a.csv` replaces them with the picture.
