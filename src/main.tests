@@ -86,6 +86,20 @@ test "each failure has its message and exit code" with scenarios {
   })
 }
 
+const not_a_picture = "--out names a file that isn't a picture"
+
+test "the picture doesn't replace events that are piped in, or another year's" with scenarios {
+  with_tool(() => {
+    expect run_command("-o events", input: events) == refused(2, not_a_picture)
+    expect scenarios.read_file("events") == some(events)
+
+    last_year = "time,amount,note\n2023-05-01,2,<svg\n"
+    scenarios.write_file("2023.svg", last_year)
+    expect run_command("-o 2023.svg events") == refused(2, not_a_picture)
+    expect scenarios.read_file("2023.svg") == some(last_year)
+  })
+}
+
 test "whatever fails, the picture is saved whole or not at all" with scenarios {
   with_tool(() => check_all_or_nothing("events -o map.svg"))
 }
