@@ -1,4 +1,5 @@
 // These tests run the real main on a simulated machine.
+import file_details
 import server/scenarios { CommandResult, check_all_or_nothing, run_command, start_command }
 
 const events = """
@@ -97,6 +98,79 @@ test "the picture doesn't replace events that are piped in, or another year's" w
     scenarios.write_file("2023.svg", last_year)
     expect run_command("-o 2023.svg events") == refused(2, not_a_picture)
     expect scenarios.read_file("2023.svg") == some(last_year)
+  })
+}
+
+// Files are drawn with these beginnings, since random bytes would seldom come near a picture's.
+table Opening | text: Str {
+  nothing     | ""
+  picture     | "<svg"
+  cut_short   | "<sv"
+  capitals    | "<SVG"
+  indented    | " <svg"
+  marked      | "\u{feff}<svg"
+  declared    | "<?xml version='1.0'?><svg"
+  header      | "time,amount\n"
+}
+
+table OutName | path: Str {
+  svg         | "out.svg"
+  csv         | "out.csv"
+  link        | "link"
+}
+
+// A file may be filled while the tool waits for its events, as by `export | tee out | days -o out`.
+test "a file is replaced just if it's empty or a picture, whenever it was written" (
+  opening: Opening,
+  rest: List<u8>,
+  name: OutName,
+  is_written_late: Bool,
+) with scenarios {
+  contents = concat([opening.text, rest])
+  file = if name is :link { "target" } else { name.path }
+  with_tool(() => {
+    file_details.make_symlink("target", "link")
+    if not is_written_late { scenarios.write_file(file, contents) }
+    process = start_command("-o {name.path}")
+    scenarios.wait(1s)
+    if is_written_late { scenarios.write_file(file, contents) }
+    process.type_text(events)
+    process.close_input()
+    exit_code = process.wait_for_exit(1m) else panic("it has all of its input")
+    ended = CommandResult { exit_code, stdout: process.stdout(), stderr: process.stderr() }
+
+    if contents.is_empty() or contents.starts_with("<svg") {
+      expect ended == CommandResult {}
+      expect scenarios.read_file(file) == some(run_command("events").stdout)
+    } else {
+      expect ended == refused(2, not_a_picture)
+      expect scenarios.read_file_bytes(file) == some(contents)
+    }
+  })
+}
+
+test "--out is judged before the inputs are read" with scenarios {
+  with_tool(() => {
+    scenarios.write_file("notes", "<sv")
+    inputs = each("", "missing", "berlin", "events --clocks events")
+    expect run_command("{inputs} -o notes") == refused(2, not_a_picture)
+  })
+}
+
+test "a file that can't be read is left alone, unless it's empty" with scenarios {
+  contents = each("", "<svg/>", events)
+  with_tool(() => {
+    scenarios.write_file("out", contents)
+    file_details.chmod("out", 0o200)
+    ended = run_command("events -o out")
+    file_details.chmod("out", 0o600)
+    if contents.is_empty() {
+      expect ended == CommandResult {}
+      expect scenarios.read_file("out") == some(run_command("events").stdout)
+    } else {
+      expect ended == refused(3, "couldn't write the picture: \"out\": access is denied")
+      expect scenarios.read_file("out") == some(contents)
+    }
   })
 }
 

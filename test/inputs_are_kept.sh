@@ -1,6 +1,6 @@
 #!/bin/sh
-# Tries each way to hand over a file with each way to name the output. An output that's an input is
-# refused, any other is written, and no input ever changes. It runs in an empty folder.
+# Tries each way to hand over a file with each way to name the output. An old picture is replaced,
+# any other file is refused, and neither an input nor its copy changes. It runs in an empty folder.
 set -eu
 
 printf 'time,amount\n2024-02-29T18:00Z,12.5\n' > events.original
@@ -20,17 +20,19 @@ failures=0
 try_outputs() {
   original=$1
   command=$2
-  for out in input ./input "$PWD/input" folder/../input folder/up/input link hard-link copy; do
+  refusal=${3:-names an input file}
+  for out in input ./input "$PWD/input" folder/../input folder/up/input link hard-link copy old; do
     cat "$original" > input
     cat "$original" > copy
+    echo '<svg/>' > old
     ln -f input hard-link
     code=0
     (eval "$command") 2> err || code=$?
-    if [ "$out" = copy ]; then
-      [ "$code" = 0 ] && cmp -s copy picture
-    else
-      [ "$code" = 2 ] && grep -q 'names an input file' err
-    fi && cmp -s input "$original" && continue
+    case $out in
+      old) [ "$code" = 0 ] && cmp -s old picture ;;
+      copy) [ "$code" = 2 ] && grep -q "isn't a picture" err ;;
+      *) [ "$code" = 2 ] && grep -q "$refusal" err ;;
+    esac && cmp -s input "$original" && cmp -s copy "$original" && continue
 
     echo "with out=$out, $command exited with $code: $(cat err)"
     failures=$((failures + 1))
@@ -43,6 +45,7 @@ try_outputs events.original '"$PROGRAM" input -o "$out" < copy'
 try_outputs events.original '"$PROGRAM" /dev/stdin -o "$out" < input'
 try_outputs events.original '"$PROGRAM" -o "$out" < input'
 try_outputs events.original '"$PROGRAM" -o "$out" <> input'
+try_outputs events.original 'cat input | "$PROGRAM" -o "$out"' "isn't a picture"
 try_outputs prefaced.original '{ read -r line; "$PROGRAM" -o "$out"; } < input'
 try_outputs clocks.original '"$PROGRAM" --clocks input -o "$out" < events.original'
 try_outputs clocks.original '"$PROGRAM" events.original --clocks /dev/stdin -o "$out" < input'

@@ -32,6 +32,25 @@ expect_text events.csv time,amount
 expect_exit 2 "$PROGRAM" --out events.csv < events.csv
 expect_text events.csv time,amount
 
+# A stream gets the picture, even if it's redirected to a file that holds something else.
+ln -s /dev/stdout to-stdout
+for stream in /dev/stdout /dev/fd/1 to-stdout /dev/stderr; do
+  echo 'A heading' > log
+  "$PROGRAM" events.csv --out "$stream" >> log 2>&1
+  { echo 'A heading'; cat printed.svg; } | cmp - log
+done
+
+# But a file that's named itself would be replaced, wherever standard output goes.
+expect_exit 2 sh -c '"$PROGRAM" events.csv --out log >> log'
+{ echo 'A heading'; cat printed.svg; } | cmp - log
+
+expect_exit 0 "$PROGRAM" events.csv --out /dev/null
+"$PROGRAM" events.csv --out /dev/stdout | cmp - printed.svg
+mkfifo pipe
+timeout 60 cmp pipe printed.svg &
+expect_exit 0 timeout 60 "$PROGRAM" events.csv --out pipe
+wait $!
+
 expect_exit 2 "$PROGRAM" missing
 expect_text err 'no such file or folder'
 
