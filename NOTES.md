@@ -1,8 +1,6 @@
 # Notes
 
 ## Open questions about the spec
-- **May `--out` replace a file that isn't a picture?** Here it may, unless it's known to be an input.
-  Replacing only SVG files would also protect events that are piped in.
 - **Should a stray year be refused?** Here one event typed as 0024 for 2024 adds 2,000 bands, or about
   95 MB. The span could instead be limited, or empty years left out.
 
@@ -14,6 +12,7 @@
 5. No other grouping into that many classes has less spread.
 6. The outlined streak is really the longest, and a marked record really beat every day before it.
 7. The picture is never saved over an input that's named, or redirected to standard input.
+8. A file that holds something other than a picture is never replaced.
 
 ## Other rules
 - Column names ignore case and spaces around them. Other columns and blank rows are ignored.
@@ -35,3 +34,9 @@
   to the day before, so a later event can land on an earlier day.
 - The limit on a day's total applies after each row, so 9e12, 9e12 and -9e12 are refused in that
   order, and accepted in another.
+- `--out` is judged again just before the save, in case it was filled while the events were read.
+  It isn't locked, so another program's write during the save itself can still be lost.
+- An empty file is replaced even if it can't be read, since its size tells.
+- A link to where standard output or standard error goes, as /dev/stdout is, adds the picture to that
+  stream, whatever its file holds. Another descriptor, such as /dev/fd/3, can't be written unless its
+  file is empty (exit code 3).

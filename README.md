@@ -31,9 +31,13 @@ Open the picture in a browser, and point at a cell to see its date and total.
 
 A long title shrinks to stay on one line. A very long one, or one of very wide letters, may not fit.
 
-It exits with 1 for a mistake in an input, 2 for a wrong option or a file that can't be read, and 3
-if the picture can't be written. It can't tell where a pipe's events came from, so
-`cat a.csv | tmp/main -o a.csv` replaces them with the picture.
+`--out` replaces a regular file only if it's empty or its first four bytes are `<svg`. Its name
+doesn't matter, and a link is judged by what it leads to. Any other file is refused before the inputs
+are read, and left as it was. So is one that can't be read, which counts as a picture that can't be
+written. Terminals, pipes, /dev/null and /dev/stdout are simply written to.
+
+It exits with 1 for a mistake in an input, 2 for a wrong option, a refused `--out` or an input that
+can't be read, and 3 if the picture can't be written.
 
 ## The inputs
 Both files have a header, and their rows may be in any order. In the events, a time is in ISO 8601:
@@ -81,7 +85,7 @@ The proof of least spread is in src/spread.stet and src/least_spread.stet, and n
 
 ## What's only tested
 - Reading the CSV files and the command line, and saving the picture whole or not at all.
-- Refusing to save over an input, and the exit codes.
+- Refusing to save over an input or a file that isn't a picture, and the exit codes.
 - Handing each row to the clock and the totals, and the options to the calendar.
 - All of the drawing, including which dates it asks to have outlined. The tests read the SVG back, and
   compare these with simple models:

@@ -1,7 +1,8 @@
 // The command line. This is the only module that touches files.
 import cli
+import file_details
 import io
-import system
+import system { Disk }
 import time
 import ./classes { ClassCount }
 import ./clocks { LocalDays }
@@ -51,6 +52,27 @@ fn would_overwrite_input(options: Options) -> Bool {
     or (options.clocks is some(clocks) and io.is_same_file(out, clocks.path()))
 }
 
+// Whether saving here would replace a file that's neither empty nor a picture.
+fn would_replace_data(out: Path) -> Bool {
+  existing = io.stat(out) else return false
+  if existing.kind != :file or existing.size == 0 { return false }
+
+  // A save doesn't follow a link such as /dev/stdout to its file. It adds to the stream instead.
+  is_link = file_details.metadata(out, follow: false)?.kind == some(:link)
+  if is_link and Disk.save_target(out) is :same { return false }
+
+  opening = io.open(out).read_exact(0, 4) else return true
+  opening != "<svg".bytes
+}
+
+fn check_replaceable(out: Path?) {
+  path = out else return
+  is_data = would_replace_data(path) catch e { fail unwritable(e) }
+  if is_data {
+    fail Failure { exit_code: 2, message: "--out names a file that isn't a picture" }
+  }
+}
+
 fn read_map(options: Options) -> HeatMap {
   var days = LocalDays { start: options.day_start }
   if options.clocks is some(file) {
@@ -69,8 +91,13 @@ fn run(options: Options) {
     fail Failure { exit_code: 2, message: "--out names an input file" }
   }
 
+  out = options.out?.path()
+  check_replaceable(out)
   picture = svg.draw(read_map(options), options.title)
-  io.save_or_print(options.out?.path(), add => add(picture)) catch e { fail unwritable(e) }
+
+  // The file may have been filled meanwhile, as by `export | tee a.csv | days -o a.csv`.
+  check_replaceable(out)
+  io.save_or_print(out, add => add(picture)) catch e { fail unwritable(e) }
 }
 
 fn main() -> u8 {
