@@ -174,6 +174,20 @@ test "a file that can't be read is left alone, unless it's empty" with scenarios
   })
 }
 
+fn too_wide(name: Str, ends: Str) -> CommandResult {
+  refused(1, "{name}: the events span more than 100 calendar years, {ends}")
+}
+
+test "a stray year is refused with its line, and nothing is saved" with scenarios {
+  with_tool(() => {
+    rows = "time,amount\n2024-02-29,3\n0224-03-01,1\n2024-03-02,5\n2024-03-02,2\n"
+    scenarios.write_file("runs.csv", rows)
+    expect run_command("runs.csv {each("", "-o map.svg")}")
+      == too_wide("runs.csv", "from 0224-03-01 (line 3) to 2024-03-02 (line 4)")
+    expect scenarios.read_file("map.svg") is none
+  })
+}
+
 test "whatever fails, the picture is saved whole or not at all" with scenarios {
   with_tool(() => check_all_or_nothing("events -o map.svg"))
 }

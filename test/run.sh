@@ -51,6 +51,12 @@ timeout 60 cmp pipe printed.svg &
 expect_exit 0 timeout 60 "$PROGRAM" events.csv --out pipe
 wait $!
 
+# Exports write 9999-12-31 for "no date".
+{ cat events.csv; echo 9999-12-31,1; } > stray.csv
+expect_exit 1 "$PROGRAM" stray.csv
+expect_text err 'from 2024-02-29 (line 2) to 9999-12-31 (line 3)'
+test ! -s out
+
 expect_exit 2 "$PROGRAM" missing
 expect_text err 'no such file or folder'
 
