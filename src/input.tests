@@ -132,6 +132,55 @@ test "a bad event is refused, with its line" {
   expect read_events([0xff], LocalDays {}) fails BadInput { line: none, .. }
 }
 
+// Years that are 99, 100 and far more apart, with both ends of the calendar.
+const stray_years = [0, 99, 1924, 1925, 2023, 2024, 2025, 9999]
+const days_of_year = ["01-01", "06-15", "12-31"]
+
+data Row { year: YearChoice, day: DayChoice, amount: SmallAmount, follows_blank: Bool }
+type YearChoice = Int where 0 <= it < stray_years.size
+type DayChoice = Int where 0 <= it < days_of_year.size
+type SmallAmount = Int where -1 <= it <= 1
+type Rows = List<Row> where 1 <= it.size <= 6
+
+fn Row.date(self) -> Text { "{stray_years[@year].zero_pad(4)}-{days_of_year[@day]}" }
+
+test "events are refused just if they need over 100 bands, in any order" (rows: Rows) {
+  var lines: List<Text> = ["time,amount"]
+  for row in rows {
+    if row.follows_blank { lines.push("") }
+    lines.push("{row.date()},{row.amount}")
+  }
+
+  years = rows.map(row => stray_years[row.year]).sorted()
+  (first_year, last_year) = (years[0], years[years.size - 1])
+  if last_year - first_year + 1 <= 100 {
+    series = read_events(lines.join("\n"), LocalDays {})
+    expect (series.first_year, series.last_year) == (first_year, last_year)
+  } else {
+    dates = rows.map(row => row.date()).sorted()
+    ends = [dates[0], dates[dates.size - 1]].map(date => {
+      index = lines.find_where(line => line.starts_with(date)) else panic("it has a row")
+      "{date} (line {index + 1})"
+    })
+
+    expect refusal(lines.join("\n"))
+      == "0: the events span more than 100 calendar years, from {ends[0]} to {ends[1]}"
+  }
+}
+
+test "a mistake in a row is reported before the span" {
+  mistake = each("2024-02-30,1", "2024-05-01,", "2024-05-01,9e12", "2023-05-01T00:00Z,1", "1,2,3")
+  expect refusal("time,amount\n0224-05-01,1\n2024-05-01,9e12\n{mistake}").starts_with("4: ")
+}
+
+test "the span goes by the days that events count toward" {
+  // The starting hour moves this event back into 2024, or else that one back into 1924.
+  early_start = read_events("time,amount\n2025-01-01T03:59,1\n1925-01-01,1", LocalDays { start: 4 })
+  expect (early_start.first_year, early_start.last_year) == (1925, 2024)
+  expect refusal("time,amount\n2024-01-01,1\n1925-01-01T03:59,1")
+    .ends_with("from 1924-12-31 (line 3) to 2024-01-01 (line 2)")
+}
+
 test "a bad clock table is refused" {
   expect read_clock_table("from,offset") fails BadInput { line: none, .. }
   expect read_clock_table("from,offset\n2024-01-01T00:00,+01:00") fails BadInput {

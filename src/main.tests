@@ -188,6 +188,19 @@ test "a stray year is refused with its line, and nothing is saved" with scenario
   })
 }
 
+test "a year too many is refused, even if its amount is zero or the clock table adds it"
+    with scenarios {
+  with_tool(() => {
+    expect run_command("", input: "time,amount\n2024-01-01,1\n1924-12-31,0\n")
+      == too_wide("standard input", "from 1924-12-31 (line 3) to 2024-01-01 (line 2)")
+    scenarios.write_file("clocks.csv", "from,offset\n2024-10-27T01:00Z,+01:00\n")
+    expect run_command(
+      "--clocks clocks.csv",
+      input: "time,amount\n1925-06-01,1\n2024-12-31T23:30Z,1\n",
+    ) == too_wide("standard input", "from 1925-06-01 (line 2) to 2025-01-01 (line 3)")
+  })
+}
+
 test "whatever fails, the picture is saved whole or not at all" with scenarios {
   with_tool(() => check_all_or_nothing("events -o map.svg"))
 }

@@ -27,9 +27,12 @@ pub fn Totals.add(edit self, day: DayNumber, amount: Amount) {
   total = total.checked_add(amount) else fail TotalTooLarge {}
 }
 
+// A picture has a band for each year, so without a limit, one mistyped year would bury the rest.
+pub const max_years = 100
+
 // One entry for each date of some whole years, which is none if that day has no data.
 pub data Series { first_year: time.Year, last_year: time.Year, totals: List<Amount?> }
-  where first_year <= last_year
+  where first_year <= last_year < first_year + max_years
     and totals.size
       == new_years_eve(last_year).day_number() - new_years_day(first_year).day_number() + 1
 

@@ -57,6 +57,13 @@ expect_exit 1 "$PROGRAM" stray.csv
 expect_text err 'from 2024-02-29 (line 2) to 9999-12-31 (line 3)'
 test ! -s out
 
+# The starting hour brings these within 1925 to 2024, the most that's drawn.
+printf 'time,amount\n2025-01-01T03:59,1\n1925-01-01,1\n' > century.csv
+: > empty
+expect_exit 0 "$PROGRAM" --day-start 4 -o empty < century.csv
+test ! -s out
+test "$(grep -c '<g class="year"' empty)" = 100
+
 expect_exit 2 "$PROGRAM" missing
 expect_text err 'no such file or folder'
 
