@@ -1,8 +1,7 @@
 # Notes
 
 ## Open questions about the spec
-- **Should a stray year be refused?** Here one event typed as 0024 for 2024 adds 2,000 bands, or about
-  95 MB. The span could instead be limited, or empty years left out.
+None.
 
 ## Rules that must always hold
 1. Every date has exactly one cell, under the right weekday, including leap days.
@@ -13,6 +12,8 @@
 6. The outlined streak is really the longest, and a marked record really beat every day before it.
 7. The picture is never saved over an input that's named, or redirected to standard input.
 8. A file that holds something other than a picture is never replaced.
+9. Events are refused for their span just when they'd need more than 100 bands, in whatever order the
+   rows come.
 
 ## Other rules
 - Column names ignore case and spaces around them. Other columns and blank rows are ignored.

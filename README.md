@@ -51,6 +51,13 @@ A time with an offset or a Z is moved to your clock by the table. One without is
 clock already. A bare date counts toward that date, whenever the day starts. Amounts are exact, with
 up to 6 decimal places, and a day's running total has to stay within 9.2 trillion of zero.
 
+A picture has at most 100 years, so 1925 to 2024 is drawn, and 1924 to 2024 isn't. That goes by the
+days that the events count toward, whatever their amounts. A wider span is a mistake in the input,
+which is reported if no single row has one. The message gives the earliest day and the latest, each
+with the first line that counts toward it.
+
+    days: runs.csv: the events span more than 100 calendar years, from 0224-03-01 (line 3) to 2024-03-02 (line 4)
+
 Each row of the clock table gives an instant, and your clock's offset from UTC from then on. An
 event that needs the table and is before its first row is refused.
 
@@ -69,6 +76,8 @@ been read, and stop before anything is turned into pixels or text.
   refused just if it's before the clock table that it needs, or its day is outside the years 0 to 9999.
 - Adding an amount changes that day's total by exactly that much, and no other day's. Every day's
   total reaches the calendar, which runs from the first event's year to the last one's.
+- The days are refused for their span just if they'd need more than 100 years' bands, and the refusal
+  holds the earliest day and the latest.
 - Two days with data share a color just when they're in the same class. Each class's lowest total,
   highest total and count of days are true.
 - No other way of dealing the days into that many classes has less spread. There are as many classes
@@ -86,6 +95,7 @@ The proof of least spread is in src/spread.stet and src/least_spread.stet, and n
 ## What's only tested
 - Reading the CSV files and the command line, and saving the picture whole or not at all.
 - Refusing to save over an input or a file that isn't a picture, and the exit codes.
+- Finding the lines of a span's earliest and latest days, and wording its message.
 - Handing each row to the clock and the totals, and the options to the calendar.
 - All of the drawing, including which dates it asks to have outlined. The tests read the SVG back, and
   compare these with simple models:

@@ -1,9 +1,9 @@
 // Reads the two CSV files: the events, and the table of clock changes.
 import csv
-import time
+import time { Date, DayNumber }
 import zone
 import ./clocks { Change, ClockTable, Instant, LocalDays, Offset, Seconds, Stamp }
-import ./totals { Amount, Series, Totals }
+import ./totals { Amount, Series, Totals, max_years }
 
 // What's wrong with a file. It has no line if it's about the file as a whole.
 pub data BadInput { line: Int? = none, message: Text }
@@ -101,8 +101,13 @@ pub fn read_clock_table(file: [u8]) -> ClockTable {
   ClockTable.of(changes) else fail BadInput { message: "two rows have the same instant" }
 }
 
+fn day_with_line(day: DayNumber, first_lines: Map<DayNumber, Int>) -> Text {
+  line = first_lines.get(day) else panic("a day with a total has a row")
+  "{Date.from_day_number(day)} (line {line})"
+}
+
 pub fn read_events(file: [u8], days: LocalDays) -> Series {
-  var sums = Totals.new()
+  var sums = Totals.new(), first_lines = Map<DayNumber, Int>()
   each_row(file, "time", "amount", (line, time_text, amount_text) => {
     stamp = parse_stamp(time_text)
       else fail bad_line(line, "expected a time such as 2024-03-31T18:30Z, or a date")
@@ -114,7 +119,18 @@ pub fn read_events(file: [u8], days: LocalDays) -> Series {
     sums.add(day, amount) catch _ {
       fail bad_line(line, "the day's total is more than 9.2 trillion from 0")
     }
+
+    // Comparing the sizes tells whether the day is new, without a second lookup for every row.
+    if first_lines.size < sums.by_day.size { first_lines[day] = line }
   })
 
-  sums.series() else fail BadInput { message: "there are no events" }
+  series = sums.series() catch span {
+    first = day_with_line(span.first, first_lines)
+    last = day_with_line(span.last, first_lines)
+    fail BadInput {
+      message: "the events span more than {max_years} calendar years, from {first} to {last}",
+    }
+  }
+
+  series else fail BadInput { message: "there are no events" }
 }

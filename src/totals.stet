@@ -50,23 +50,42 @@ pub fn Series.date_at(self, index: Int) -> Date {
   Date.from_day_number(new_years_day(@first_year).day_number() + index)
 }
 
+// The earliest and the latest day that have events.
+pub data TooManyYears { first: DayNumber, last: DayNumber }
+
 // Covers every year from the first event's to the last one's. Returns none if there are no events.
 pub fn Totals.series(self) -> Series? {
-  claim (result is none) == @by_day.is_empty()
-  claim if result is some(series) {
+  claim if succeeds { (result is none) == @by_day.is_empty() }
+  claim if succeeds and result is some(series) {
     spec start = new_years_day(series.first_year).day_number()
     (every day, _ in @by_day { 0 <= day - start < series.totals.size })
       and every index, total in series.totals { total == @by_day.get(start + index) }
   }
 
-  claim if result is some(series) {
+  claim if succeeds and result is some(series) {
     @by_day.any((day, _) => Date.from_day_number(day).year == series.first_year)
       and @by_day.any((day, _) => Date.from_day_number(day).year == series.last_year)
   }
 
+  // It fails just if the days would need more than 100 bands, and then it names the two ends.
+  claim succeeds == every early, _ in @by_day {
+    every late, _ in @by_day {
+      Date.from_day_number(late).year - Date.from_day_number(early).year + 1 <= 100
+    }
+  }
+
+  claim if fails TooManyYears { first: earliest, last: latest } {
+    @by_day.has(earliest)
+      and @by_day.has(latest)
+      and every day, _ in @by_day { earliest <= day <= latest }
+  }
+
   days = @by_day.keys()
-  first_year = Date.from_day_number(try days.min()).year
-  last_year = Date.from_day_number(try days.max()).year
+  (first, last) = (try days.min(), try days.max())
+  first_year = Date.from_day_number(first).year
+  last_year = Date.from_day_number(last).year
+  if last_year - first_year >= max_years { fail TooManyYears { first, last } }
+
   start = new_years_day(first_year).day_number()
   size = new_years_eve(last_year).day_number() - start + 1
   Series {
