@@ -92,6 +92,10 @@ been read, and stop before anything is turned into pixels or text.
 
 The proof of least spread is in src/spread.stet and src/least_spread.stet, and none of it runs.
 
+One thing is proved about files: the only write is the picture's save, and a path is only saved to if
+it passed the check on `--out` after the inputs were read. That the check judges a file rightly is
+only tested.
+
 ## What's only tested
 - Reading the CSV files and the command line, and saving the picture whole or not at all.
 - Refusing to save over an input or a file that isn't a picture, and the exit codes.

@@ -100,6 +100,16 @@ fn run(options: Options) {
   io.save_or_print(out, add => add(picture)) catch e { fail unwritable(e) }
 }
 
+// There's one way to write a file, and that path is checked once the inputs have been read.
+claim never uses files except [files.read, io.save_or_print]
+
+claim before io.save_or_print(out, _) {
+  if out is some(path) {
+    last would_replace_data(path) returned false
+      and after read_map returned _ { would_replace_data(path) returned false }
+  }
+}
+
 fn main() -> u8 {
   options = cli.read<Options>("days") catch e { return cli.report(e) }
   run(options) catch e {

@@ -101,7 +101,15 @@ test "the picture doesn't replace events that are piped in, or another year's" w
   })
 }
 
-// Files are drawn with these beginnings, since random bytes would seldom come near a picture's.
+test "a picture replaces the one that was saved before" with scenarios {
+  with_tool(() => {
+    expect run_command("events -o chart") == CommandResult {}
+    expect run_command("events --title Again -o chart") == CommandResult {}
+    expect scenarios.read_file("chart") == some(run_command("events --title Again").stdout)
+  })
+}
+
+// Generated files have these beginnings, since random bytes would seldom come near a picture's.
 table Opening | text: Str {
   nothing     | ""
   picture     | "<svg"
