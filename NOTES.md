@@ -14,6 +14,12 @@ None.
 8. A file that holds something other than a picture is never replaced.
 9. Events are refused for their span just when they'd need more than 100 bands, in whatever order the
    rows come.
+10. No streak holds a missed day, none is longer than the outlined one, and giving more days off never
+    shortens the longest.
+11. The summary agrees with the picture: every date in the span is counted exactly once among the
+    months, and a year is the sum of its months.
+12. Goals and days off change no total, color or record. Without `--goal`, `--off` and `--holidays`,
+    the picture has no trace of them, even in its style sheet.
 
 ## Other rules
 - Column names ignore case and spaces around them. Other columns and blank rows are ignored.
@@ -25,9 +31,21 @@ None.
 - One set of classes covers all the years, and streaks and records carry on from year to year.
 - Years are drawn whole, oldest first, including any in between that have no events.
 - The first day above zero is a record, and a single day can be the longest streak.
-- A streak is a run of days whose totals are all above zero, so a zero, a negative total or a day
-  with no data ends it.
-- A date that the clocks skip, as Samoa's did 2011-12-30, has a cell with no data, and ends a streak.
+- A day is met if its total is at least the goal, or above zero if there's no goal. A day off that
+  isn't met is excused, and any other day is missed.
+- A streak begins and ends on a met day, holds no missed day, and runs as far as it can. Its length is
+  its count of met days.
+- A date that the clocks skip, as Samoa's did 2011-12-30, has a cell with no data, so it ends a streak
+  unless it's a day off.
+- `--off` takes the names in lower case, with no spaces and no empty item. Like any option, if it's
+  given twice, the last one counts.
+- A holiday's dates can be written in any way that an event's bare date can, such as 20241224. A time
+  is refused, even midnight. A file with no holidays still needs its header.
+- Days off are marked throughout the years that are drawn, even before the first day with data or
+  after the last. The summary counts only the dates from the one to the other.
+- The limit of 100 years applies to `--summary` too, though it may draw nothing.
+- The summary writes a year with four digits, as in a date. If it can't be printed, the exit code is
+  3, and a picture that was saved stays.
 - A record is a total that's above zero and beats every earlier day's. Matching one doesn't set one.
 - Spread is the sum of each day's squared distance from its class's mean, as in Jenks's natural
   breaks. A total counts once for each day that has it.
