@@ -1,6 +1,7 @@
 // Everything that the picture shows, before any of it is turned into SVG.
 import time { Date }
 import ./classes { ClassCount, Classes, describe, have_least_spread, natural_classes }
+import ./goals { Plan, Standing }
 import ./grid { Place, WeekStart, new_years_day, new_years_eve, place_of }
 import ./outline { Polygon }
 import ./palette { Color, color_of }
@@ -14,7 +15,9 @@ pub const notable_streak_days = 5
 pub type HeatMap {
   pub readonly series: Series,
   pub readonly week_start: WeekStart,
+  pub readonly plan: Plan,
   pub readonly classes: Classes,
+  pub readonly standings: List<Standing>,  // for each day of the series
   pub readonly longest_streak: Streak?,
   pub readonly other_streaks: List<Streak>,
   pub readonly is_record: List<Bool>,  // for each day of the series
@@ -24,13 +27,14 @@ pub type HeatMap {
   claim describe(@classes, @series.totals.filter_map(total => total))
   claim have_least_spread(@classes, @series.totals.filter_map(total => total), @classes.size)
 
-  claim streaks.is_longest(@series.totals, @longest_streak)
+  claim @plan.gives(@series, @standings)
+  claim streaks.is_longest(@standings, @longest_streak)
   claim streaks.are_in_order(@other_streaks)
 
   // The other streaks are all those of five days or more, apart from the longest.
   claim every streak: Streak {
     @other_streaks.has(streak)
-      == (streaks.is_whole(@series.totals, streak)
+      == (streaks.is_whole(@standings, streak)
         and streak.last - streak.first >= 4
         and some(streak) != @longest_streak)
   }
@@ -41,15 +45,21 @@ pub type HeatMap {
   }
 
 // At least one day has to have data.
-pub fn HeatMap.new(take series: Series, week_start: WeekStart, class_count: ClassCount) -> HeatMap {
-  claim result.series == series and result.week_start == week_start
+pub fn HeatMap.new(
+  take series: Series,
+  week_start: WeekStart,
+  class_count: ClassCount,
+  take plan: Plan,
+) -> HeatMap {
+  claim result.series == series and result.week_start == week_start and result.plan == plan
   claim result.classes.size <= class_count
   claim result.classes.size == class_count
     or every class in result.classes { class.low == class.high }
 
   classes = natural_classes(series.totals.filter_map(total => total), class_count)
-  longest_streak = streaks.longest(series.totals)
-  other_streaks = streaks.find_all(series.totals)
+  standings = plan.judge(series)
+  longest_streak = streaks.longest(standings)
+  other_streaks = streaks.find_all(standings)
     .filter(streak => streak.days() >= notable_streak_days and some(streak) != longest_streak)
   is_record = records.mark(series.totals)
   best_day = is_record.find_last_where(is_set => is_set)
@@ -59,7 +69,17 @@ pub fn HeatMap.new(take series: Series, week_start: WeekStart, class_count: Clas
     }
   }
 
-  HeatMap { series, week_start, classes, longest_streak, other_streaks, is_record, best_day }
+  HeatMap {
+    series,
+    week_start,
+    plan,
+    classes,
+    standings,
+    longest_streak,
+    other_streaks,
+    is_record,
+    best_day,
+  }
 }
 
 spec fn is_between(date: Date, first: Date, last: Date) -> Bool {

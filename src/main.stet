@@ -6,6 +6,7 @@ import system { Disk }
 import time
 import ./classes { ClassCount }
 import ./clocks { LocalDays }
+import ./goals { Goal, Plan }
 import ./grid { WeekStart }
 import ./heat_map { HeatMap }
 import ./input { BadInput }
@@ -16,6 +17,7 @@ data Options {
   events: cli.File?,                // CSV with the columns time and amount, or else standard input
   clocks: cli.File?,                // CSV of clock changes, with the columns from and offset
   day_start: time.Hour = 0,         // the hour at which your day begins
+  goal: Goal?,                      // the least total that counts toward a streak
   classes: ClassCount = 5,          // how many colors to use
   week_start: WeekStart = :monday,  // the weekday in the top row
   title: Text = "A Year of Days",   // the picture's heading
@@ -25,6 +27,7 @@ data Options {
 Options is cli.Cli {
   events as "EVENTS",
   day_start as "--day-start HOUR",
+  goal as "--goal AMOUNT",
   week_start as "--week-start",
   out as "-o --out"
 }
@@ -83,7 +86,7 @@ fn read_map(options: Options) -> HeatMap {
 
   events = io.reader_or_stdin(options.events?.path()).read_all()
   series = input.read_events(events, days) catch problem { fail bad_input(options.events, problem) }
-  HeatMap(series, options.week_start, options.classes)
+  HeatMap(series, options.week_start, options.classes, Plan { goal: options.goal })
 }
 
 fn run(options: Options) {

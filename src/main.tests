@@ -362,3 +362,21 @@ test "the drawn cells match a simple model" (
     expect Set.of(colors.map(color => color.1)).size == min(3, Set.of(sums.values()).size)
   })
 }
+
+test "a goal is written as an amount in the events is, and the legend gives it" with scenarios {
+  with_tool(() => {
+    input = "time,amount\n2024-01-01,1499.999999\n2024-01-02,1500\n2024-01-03,2000"
+    goal = each("1500", "1.5e3", "+1500.", "01500.0000000")
+    picture = run_command("--goal {goal}", input: input).stdout
+    expect picture.contains(">Goal: 1,500 a day<")
+    expect picture.contains(">Longest streak: 2 days, 2024-01-02 to 2024-01-03<")
+  })
+}
+
+test "a goal that isn't an amount above zero is refused" with scenarios {
+  with_tool(() => {
+    goal = each("0", "-0", "-1", "0.0000001", "1.0000001", "1,500", "1e13", "inf", "x", "''")
+    ended = run_command("events --goal {goal}")
+    expect ended.exit_code == 2 and ended.stdout == "" and ended.stderr.contains("--goal")
+  })
+}

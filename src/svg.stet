@@ -179,6 +179,10 @@ fn mark_keys(map: HeatMap) -> List<Key> {
     })
   }
 
+  if map.plan.goal is some(goal) {
+    keys.push(Key { symbol: "", label: "Goal: {show(goal)} a day" })
+  }
+
   if not map.other_streaks.is_empty() {
     keys.push(Key {
       symbol: "<path class='streak' d='M0 -11V11'/>{swatch(map, map.classes[0].high)}",

@@ -1,6 +1,7 @@
 // These tests draw some events, read the picture back and check what it tells a reader.
 import ./classes { ClassCount }
 import ./clocks { LocalDays }
+import ./goals { Plan }
 import ./grid { WeekStart }
 import ./input
 import ./picture { Element, Group, Picture }
@@ -9,10 +10,15 @@ fn date(year: Int, month: Int, day: Int) -> Date {
   Date.of(year, month, day) else panic("that's a date")
 }
 
-fn drawn(events: [(Date, Int)], week_start: WeekStart, class_count: ClassCount = 5) -> Picture {
+fn drawn(
+  events: [(Date, Int)],
+  week_start: WeekStart,
+  class_count: ClassCount = 5,
+  plan: Plan = Plan {},
+) -> Picture {
   rows = events.map(((day, amount)) => "{day},{amount}\n").join("")
   series = input.read_events("time,amount\n{rows}", LocalDays {})
-  picture.read(draw(HeatMap(series, week_start, class_count), "Test"))
+  picture.read(draw(HeatMap(series, week_start, class_count, plan), "Test"))
 }
 
 const text_height = 11

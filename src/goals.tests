@@ -1,0 +1,23 @@
+import ./clocks { LocalDays }
+import ./input
+
+// The standings of the first days of 2024, which began on a Monday. Totals are written as in the
+// events, with a dot for no data.
+fn judged(totals: Str, plan: Plan) -> Text {
+  days = totals.words().list()
+  var rows = "time,amount\n"
+  for index, total in days {
+    if total != "." { rows.add("2024-01-{(index + 1).zero_pad(2)},{total}\n") }
+  }
+
+  standings = plan.judge(input.read_events(rows, LocalDays {}))
+  standings[..days.size].map(standing => standing.name).join(" ")
+}
+
+test "with no goal, a day is met if it's above zero" {
+  expect judged("0.000001 0 -1 . 9e12", Plan {}) == "met missed missed missed met"
+}
+
+test "a day that just reaches the goal is met" {
+  expect judged("4.999999 5 6 -5 .", Plan { goal: some(5) }) == "missed met met missed missed"
+}
