@@ -35,7 +35,7 @@ pub type HeatMap {
   claim every streak: Streak {
     @other_streaks.has(streak)
       == (streaks.is_whole(@standings, streak)
-        and streak.last - streak.first >= 4
+        and streak.length >= 5
         and some(streak) != @longest_streak)
   }
 
@@ -60,7 +60,7 @@ pub fn HeatMap.new(
   standings = plan.judge(series)
   longest_streak = streaks.longest(standings)
   other_streaks = streaks.find_all(standings)
-    .filter(streak => streak.days() >= notable_streak_days and some(streak) != longest_streak)
+    .filter(streak => streak.length >= notable_streak_days and some(streak) != longest_streak)
   is_record = records.mark(series.totals)
   best_day = is_record.find_last_where(is_set => is_set)
   prove if best_day is some(day) { records.is_best(series.totals, day) } by {

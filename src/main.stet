@@ -6,7 +6,7 @@ import system { Disk }
 import time
 import ./classes { ClassCount }
 import ./clocks { LocalDays }
-import ./goals { Goal, Plan }
+import ./goals { Goal, Plan, WeekdaysOff }
 import ./grid { WeekStart }
 import ./heat_map { HeatMap }
 import ./input { BadInput }
@@ -18,6 +18,7 @@ data Options {
   clocks: cli.File?,                // CSV of clock changes, with the columns from and offset
   day_start: time.Hour = 0,         // the hour at which your day begins
   goal: Goal?,                      // the least total that counts toward a streak
+  off: WeekdaysOff?,                // the weekdays that don't break a streak, such as sat,sun
   classes: ClassCount = 5,          // how many colors to use
   week_start: WeekStart = :monday,  // the weekday in the top row
   title: Text = "A Year of Days",   // the picture's heading
@@ -28,6 +29,7 @@ Options is cli.Cli {
   events as "EVENTS",
   day_start as "--day-start HOUR",
   goal as "--goal AMOUNT",
+  off as "--off LIST",
   week_start as "--week-start",
   out as "-o --out"
 }
@@ -86,7 +88,8 @@ fn read_map(options: Options) -> HeatMap {
 
   events = io.reader_or_stdin(options.events?.path()).read_all()
   series = input.read_events(events, days) catch problem { fail bad_input(options.events, problem) }
-  HeatMap(series, options.week_start, options.classes, Plan { goal: options.goal })
+  plan = Plan { goal: options.goal, weekdays_off: options.off else WeekdaysOff {} }
+  HeatMap(series, options.week_start, options.classes, plan)
 }
 
 fn run(options: Options) {

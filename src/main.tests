@@ -380,3 +380,30 @@ test "a goal that isn't an amount above zero is refused" with scenarios {
     expect ended.exit_code == 2 and ended.stdout == "" and ended.stderr.contains("--goal")
   })
 }
+
+test "weekdays off come in any order, and may repeat" with scenarios {
+  with_tool(() => {
+    input = "time,amount\n2024-01-05,1\n2024-01-08,1"
+    off = each("sat,sun", "sun,sat,sun", "sat,sat,sat,sat,sat,sat,sun", "sun,sat,fri,thu,wed,tue")
+    expect run_command("--off {off}", input: input).stdout
+      .contains(">Longest streak: 2 days, 2024-01-05 to 2024-01-08<")
+  })
+}
+
+test "all seven weekdays are refused, and so is anything but their names" with scenarios {
+  with_tool(() => {
+    all_seven = "mon,tue,wed,thu,fri,sat,sun"
+    off = each(
+      all_seven,
+      "sun,{all_seven}",
+      "''",
+      "sat,",
+      "sat,,sun",
+      "saturday",
+      "Sat",
+      "'sat sun'",
+    )
+    ended = run_command("events --off {off}")
+    expect ended.exit_code == 2 and ended.stdout == "" and ended.stderr.contains("--off")
+  })
+}

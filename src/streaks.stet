@@ -1,25 +1,29 @@
 // Finds runs of met days. Days are positions in a list of standings, which has no dates missing.
 import ./goals { Standing }
 
-// Includes both ends.
-pub data Streak { first: Size, last: Size } where first <= last
+// Includes both ends. Its length counts the met days, and not the excused ones between them.
+pub data Streak { first: Size, last: Size, length: Size } where first <= last
 
-pub fn Streak.days(self) -> Int { @last - @first + 1 }
-
-spec fn is_met(standings: [Standing], day: Int) -> Bool {
-  0 <= day < standings.size and standings[day] is :met
-}
-
-// Every one of these days is met.
+// These days begin and end with a met day, and none of them is missed.
 pub spec fn is_unbroken(standings: [Standing], first: Int, last: Int) -> Bool {
-  0 <= first <= last < standings.size and every day in first..=last { standings[day] is :met }
+  0 <= first <= last < standings.size
+    and standings[first] is :met
+    and standings[last] is :met
+    and every day in first..=last { standings[day] is not :missed }
 }
 
-// It's unbroken, and doesn't go on at either end.
+pub spec fn met_days(standings: [Standing], first: Int, last: Int) -> Int {
+  range_list(first, last + 1).count(day => standings.get(day) == some(:met))
+}
+
+// It's unbroken, its length is right, and it can't be made to run further at either end.
 pub spec fn is_whole(standings: [Standing], streak: Streak) -> Bool {
   is_unbroken(standings, streak.first, streak.last)
-    and not is_met(standings, streak.first - 1)
-    and not is_met(standings, streak.last + 1)
+    and streak.length == met_days(standings, streak.first, streak.last)
+    and (every first in 0..streak.first { not is_unbroken(standings, first, streak.last) })
+    and every last in streak.last + 1..standings.size {
+      not is_unbroken(standings, streak.first, last)
+    }
 }
 
 // Each streak ends before the next begins.
@@ -29,18 +33,17 @@ pub spec fn are_in_order(streaks: [Streak]) -> Bool {
   }
 }
 
-// No run of met days is longer, and none that's as long is earlier. It's none if there's no run.
+// No run has more met days, and none that has as many is earlier. It's none if there's no run.
 pub spec fn is_longest(standings: [Standing], candidate: Streak?) -> Bool {
-  (if candidate is some(best) { is_unbroken(standings, best.first, best.last) })
-    and every first: Int {
-      every last: Int {
-        if is_unbroken(standings, first, last) {
-          candidate is some(best)
-            and last - first <= best.last - best.first
-            and (last - first < best.last - best.first or best.first <= first)
-        }
+  (if candidate is some(best) { is_whole(standings, best) }) and every first: Int {
+    every last: Int {
+      if is_unbroken(standings, first, last) {
+        candidate is some(best)
+          and met_days(standings, first, last) <= best.length
+          and (met_days(standings, first, last) < best.length or best.first <= first)
       }
     }
+  }
 }
 
 // Returns each streak at its full length, from the earliest to the latest.
@@ -57,19 +60,35 @@ pub fn find_all(standings: [Standing]) -> List<Streak> {
 
   var found = List<Streak>(), day = 0
   while day < standings.size {
-    invariant day == 0 or day > standings.size or standings[day - 1] is :missed
+    if standings[day] is :met {
+      streak = run_from(standings, day)
+      found.push(streak)
+      day = streak.last
+    }
 
-    first = day
-    while day < standings.size and standings[day] is :met { day += 1 }
-    if day > first { found.push(Streak { first, last: day - 1 }) }
     day += 1
   }
 
   found
 }
 
+// Runs from a met day as far as it can.
+fn run_from(standings: [Standing], first: Size) -> Streak {
+  var last = first, length = 1, day = first + 1
+  while day < standings.size and standings[day] is not :missed {
+    if standings[day] is :met {
+      last = day
+      length += 1
+    }
+
+    day += 1
+  }
+
+  Streak { first, last, length }
+}
+
 pub fn longest(standings: [Standing]) -> Streak? {
   claim is_longest(standings, result)
 
-  find_all(standings).min_by(streak => (-streak.days(), streak.first))
+  find_all(standings).min_by(streak => (-streak.length, streak.first))
 }

@@ -1,21 +1,35 @@
-// Each character is a day: + met, and - missed.
+// Each character is a day: + met, . excused, and - missed.
 fn standings_of(days: Str) -> List<Standing> {
-  days.bytes.map(day => if day == '+' { :met } else { :missed })
+  days.bytes.map(day => match day {
+    '+' => :met
+    '.' => :excused
+    else => :missed
+  })
 }
 
 fn listed(days: Str) -> Text {
-  find_all(standings_of(days)).map(streak => "{streak.first}-{streak.last}").join(" ")
+  find_all(standings_of(days))
+    .map(streak => "{streak.first}-{streak.last}:{streak.length}")
+    .join(" ")
 }
 
 test listed {
   ""           => ""
   "---"        => ""
-  "+++"        => "0-2"
-  "++-+-++--+" => "0-1 3-3 5-6 9-9"
+  "..."        => ""
+  "+++"        => "0-2:3"
+  "++-+-++--+" => "0-1:2 3-3:1 5-6:2 9-9:1"
+  "..+..++.."  => "2-6:3"
+  "+.-.+.+"    => "0-0:1 4-6:2"
 }
 
 test "the earliest of the longest streaks wins" {
-  expect longest(standings_of("+-++-++")) == some(Streak { first: 2, last: 3 })
-  expect longest(standings_of("++-+++")) == some(Streak { first: 3, last: 5 })
+  expect longest(standings_of("+-++-++")) == some(Streak { first: 2, last: 3, length: 2 })
+  expect longest(standings_of("++-+++")) == some(Streak { first: 3, last: 5, length: 3 })
   expect longest(standings_of("--")) is none
+}
+
+test "excused days add nothing to a streak's length" {
+  expect longest(standings_of("+....+-+++")) == some(Streak { first: 7, last: 9, length: 3 })
+  expect longest(standings_of("++-+....+")) == some(Streak { first: 0, last: 1, length: 2 })
 }

@@ -194,7 +194,7 @@ fn mark_keys(map: HeatMap) -> List<Key> {
     dates = "{map.series.date_at(streak.first)} to {map.series.date_at(streak.last)}"
     keys.push(Key {
       symbol: "<path class='longest' d='M-6 -6H6V6H-6Z'/>",
-      label: "Longest streak: {days_text(streak.days())}, {dates}",
+      label: "Longest streak: {days_text(streak.length)}, {dates}",
     })
   }
 

@@ -1,7 +1,7 @@
 // These tests draw some events, read the picture back and check what it tells a reader.
 import ./classes { ClassCount }
 import ./clocks { LocalDays }
-import ./goals { Plan }
+import ./goals { Plan, Weekday, WeekdaysOff }
 import ./grid { WeekStart }
 import ./input
 import ./picture { Element, Group, Picture }
@@ -132,14 +132,28 @@ fn split_by_year(dates: [Date]) -> List<List<Date>> {
   dates.chunks_by(day => day.year).map(part => copy part)
 }
 
+// Every date from a run's first to its last.
+fn filled_in(run: [Date]) -> List<Date> {
+  if run.is_empty() { [] } else { run[0].through(run[run.size - 1]) }
+}
+
+fn is_off(plan: Plan, day: Date) -> Bool {
+  plan.weekdays_off.days.has(Weekday.all[day.weekday() - 1])
+}
+
 // The model reads the rules straight off the events, which are in order and have one date each.
-fn expect_right_marks(events: [(Date, Int)], week_start: WeekStart) {
+// A run lists its met days.
+fn expect_right_marks(events: [(Date, Int)], week_start: WeekStart, plan: Plan = Plan {}) {
   var runs = List<List<Date>>(), records = List<(Date, Int)>()
   for index, (day, amount) in events {
     if amount <= 0 { continue }
-    if runs.is_empty() or runs.last()?.last() != day.plus_days(-1) { runs.push([]) }
-    runs[runs.size - 1].push(day)
     if events[..index].all(earlier => earlier.1 < amount) { records.push((day, amount)) }
+    if plan.goal is some(goal) and Amount(amount) < goal { continue }
+
+    goes_on = runs.last()?.last() is some(before)
+      and before.through(day).all(other => other == before or other == day or is_off(plan, other))
+    if not goes_on { runs.push([]) }
+    runs[runs.size - 1].push(day)
   }
 
   longest = runs.first_where(run => runs.all(other => other.size <= run.size)) else []
@@ -147,9 +161,9 @@ fn expect_right_marks(events: [(Date, Int)], week_start: WeekStart) {
   best = records.pop()
   zeros = events.filter(event => event.1 == 0).map(event => event.0)
 
-  page = drawn(events, week_start)
-  expect streaks_marked(page, "longest") == split_by_year(longest)
-  expect streaks_marked(page, "streak") == others.flat_map(run => split_by_year(run))
+  page = drawn(events, week_start, plan: plan)
+  expect streaks_marked(page, "longest") == split_by_year(filled_in(longest))
+  expect streaks_marked(page, "streak") == others.flat_map(run => split_by_year(filled_in(run)))
   expect dates_marked(page, "record") == records.map(record => record.0)
   expect dates_marked(page, "best") == if best is some((day, _)) { [day] } else { [] }
   expect dates_marked(page, "zero") == zeros
@@ -158,10 +172,11 @@ fn expect_right_marks(events: [(Date, Int)], week_start: WeekStart) {
   if not zeros.is_empty() { labels.push("Zero") }
   if not records.is_empty() { labels.push("Record at the time") }
   if best is some((day, amount)) { labels.push("Best day: {amount} on {day}") }
+  if plan.goal is some(goal) { labels.push("Goal: {goal.to_int(:down)} a day") }
   if not others.is_empty() { labels.push("Streak of 5 days or more") }
   if longest.first() is some(first) {
     days = if longest.size == 1 { "1 day" } else { "{longest.size} days" }
-    labels.push("Longest streak: {days}, {first} to {plus(first, longest.size - 1)}")
+    labels.push("Longest streak: {days}, {first} to {longest[longest.size - 1]}")
   }
 
   expect page.labels().filter(label => not label.ends_with(")")) == labels
@@ -198,19 +213,50 @@ type Spells = List<Spell> where it.size <= 12
 type StartYear = Int where 1995 <= it <= 2030
 type DecemberDay = Int where 1 <= it <= 31
 
+fn events_from(start: Date, spells: Spells) -> List<(Date, Int)> {
+  var events: List<(Date, Int)> = [(date(start.year, 6, 1), -1)], next = start
+  for spell in spells {
+    if spell.total is some(total) { events += repeated(next, spell.days, total) }
+    next = plus(next, spell.days)
+  }
+
+  events
+}
+
 test "the streaks, records and zeros that are marked match a simple model" (
   year: StartYear,
   day: DecemberDay,
   spells: Spells,
   week_start: WeekStart,
 ) {
-  var events: List<(Date, Int)> = [(date(year, 6, 1), -1)], next = date(year, 12, day)
-  for spell in spells {
-    if spell.total is some(total) { events += repeated(next, spell.days, total) }
-    next = plus(next, spell.days)
+  expect_right_marks(events_from(date(year, 12, day), spells), week_start)
+}
+
+type SmallGoal = Int where 1 <= it <= 3
+type SomeWeekdays = List<Weekday> where it.size <= 6
+
+test "with a goal and days off, what's marked matches the model too" (
+  start: (StartYear, DecemberDay),
+  spells: Spells,
+  goal: SmallGoal?,
+  off: SomeWeekdays,
+  week_start: WeekStart,
+) {
+  plan = Plan {
+    goal: goal.map(least => goals.Goal(least)),
+    weekdays_off: WeekdaysOff { days: off },
   }
 
-  expect_right_marks(events, week_start)
+  expect_right_marks(events_from(date(start.0, 12, start.1), spells), week_start, plan)
+}
+
+test "a streak runs through a weekend at New Year, and only its met days earn it a thread" {
+  // 2023 begins on a Sunday. A longer streak in July makes this one a thread, or too short for one.
+  events = repeated(date(2022, 12, 29), 2, 1)
+    + repeated(date(2023, 1, 2), each(2, 3), 1)
+    + repeated(date(2023, 7, 3), each(1, 6), 2)
+  plan = Plan { weekdays_off: WeekdaysOff { days: [:sat, :sun] } }
+  expect_right_marks(events, each(WeekStart.all), plan)
 }
 
 type Total = Int where -9 <= it <= 20
