@@ -127,7 +127,14 @@ pub fn HeatMap.outline_of(self, first: Date, last: Date) -> List<Polygon> {
 // Whether a day set a record, and whether that still stands.
 pub type Honor = ordinary | past_record | best_day
 
-pub data Cell { date: Date, place: Place, total: Amount?, color: Color, honor: Honor }
+pub data Cell {
+  date: Date,
+  place: Place,
+  total: Amount?,
+  color: Color,
+  honor: Honor,
+  standing: Standing,
+}
 
 pub fn HeatMap.cells_of(self, year: time.Year) -> List<Cell> {
   require @series.first_year <= year <= @series.last_year
@@ -149,6 +156,7 @@ pub fn HeatMap.cells_of(self, year: time.Year) -> List<Cell> {
       and @week_start.weekday_in(cell.place.row) == cell.date.weekday()
       and cell.total == @series.totals[@series.index_of(cell.date)]
       and cell.color == color_of(@classes, cell.total)
+      and cell.standing == @standings[@series.index_of(cell.date)]
   }
 
   claim every cell in result {
@@ -182,5 +190,12 @@ fn HeatMap.cell_at(self, index: Int) -> Cell {
     :ordinary
   }
 
-  Cell { date, place: place_of(date, @week_start), total, color: color_of(@classes, total), honor }
+  Cell {
+    date,
+    place: place_of(date, @week_start),
+    total,
+    color: color_of(@classes, total),
+    honor,
+    standing: @standings[index],
+  }
 }

@@ -407,3 +407,13 @@ test "all seven weekdays are refused, and so is anything but their names" with s
     expect ended.exit_code == 2 and ended.stdout == "" and ended.stderr.contains("--off")
   })
 }
+
+test "the dot's style and key are only in a picture that has an excused day" with scenarios {
+  with_tool(() => {
+    expect run_command("events --off sun").stdout.contains(".excused \{")
+    expect not run_command("events").stdout.lower_ascii().contains("excused")
+
+    every_day = "time,amount\n{daily("2023-01-01", 365)}"
+    expect run_command("--off sun", input: every_day) == run_command("", input: every_day)
+  })
+}

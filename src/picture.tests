@@ -119,6 +119,21 @@ pub fn Group.date_under(self, mark: Element) -> Date {
   cell.date()
 }
 
+// The date whose cell holds the whole of a dot, which has to be clear of the marks in the middle.
+pub fn Group.date_around(self, dot: Element) -> Date {
+  point = dot.center()
+  expect dot.get("r").to_float() is some(radius) and 1.0 <= radius < 2.0
+  cell = @elements.first_where(
+    cell => cell.has_class("day")
+      and cell.start().x + 2 <= point.x <= cell.end().x - 2
+      and cell.start().y + 2 <= point.y <= cell.end().y - 2
+  ) else panic("a dot isn't inside a cell")
+
+  // Above its arms, which are under 3 pixels from the middle, a star is 4 pixels wide.
+  expect point.y <= cell.center().y - 5 and (point.x - cell.center().x).abs() >= 5
+  cell.date()
+}
+
 pub fn Picture.all_of(self, class: Str) -> List<Group> {
   @groups.filter(group => group.class == class)
 }

@@ -38,6 +38,13 @@ const style: Html = """
   </style>
   """
 
+// This is left out of a picture that has no excused day.
+const excused_style: Html = """
+  <style>
+  .excused \{ fill: #5c6670; stroke: #ffffff; stroke-width: 0.6; pointer-events: none }
+  </style>
+  """
+
 data Point { x: Int, y: Int }
 
 fn days_text(count: Int) -> Text { count.with_noun("day", "days").with_commas() }
@@ -66,17 +73,28 @@ fn star(center: Point) -> Html {
   "<path class='best' d='M{center.x} {center.y - 7}{edges}Z'/>"
 }
 
+// It's in a corner, which even the star leaves free.
+fn excused_dot(center: Point) -> Html {
+  "<circle class='excused' cx='{center.x + 5}' cy='{center.y - 5}' r='1.5'/>"
+}
+
 fn draw_cell(cell: Cell) -> Html {
   center = center_of(cell.place)
   amount = if cell.total is some(total) { show(total) } else { "no data" }
-  tip = "{weekday_names[cell.date.weekday() - 1]} {cell.date}: {amount}"
+  var tip = "{weekday_names[cell.date.weekday() - 1]} {cell.date}: {amount}"
+  var dot: Html = ""
+  if cell.standing is :excused {
+    tip.add(" (day off)")
+    dot = excused_dot(center)
+  }
+
   mark: Html = match cell.honor {
     :best_day => star(center)
     :past_record => diamond(center)
     :ordinary => if cell.total == some(0) { zero_ring(center) } else { "" }
   }
 
-  "{square(center, cell.color, cell.total is not none, tip)}{mark}\n"
+  "{square(center, cell.color, cell.total is not none, tip)}{dot}{mark}\n"
 }
 
 // The path around the cells from one date to another in the same year.
@@ -167,6 +185,10 @@ fn mark_keys(map: HeatMap) -> List<Key> {
     keys.push(Key { symbol: "{swatch(map, some(0))}{zero_ring(origin)}", label: "Zero" })
   }
 
+  if map.standings.has(:excused) {
+    keys.push(Key { symbol: "{swatch(map, none)}{excused_dot(origin)}", label: "Excused day off" })
+  }
+
   if map.best_day is some(day) {
     if map.is_record[..day].has(true) {
       keys.push(Key { symbol: diamond(origin), label: "Record at the time" })
@@ -240,10 +262,11 @@ pub fn draw(map: HeatMap, title: Str) -> Text {
   }
 
   height = top + margin - 14
+  styles: Html = if map.standings.has(:excused) { "{style}\n{excused_style}" } else { style }
   picture: Html = """
     <svg xmlns="http://www.w3.org/2000/svg" width="{width}" height="{height}" viewBox="0 0 {width} {height}">
     <title>{title}</title>
-    {style}
+    {styles}
     <rect width="{width}" height="{height}" fill="#ffffff"/>
     {heading(title)}{colors}{marks}{bands}</svg>
 

@@ -168,8 +168,20 @@ fn expect_right_marks(events: [(Date, Int)], week_start: WeekStart, plan: Plan =
   expect dates_marked(page, "best") == if best is some((day, _)) { [day] } else { [] }
   expect dates_marked(page, "zero") == zeros
 
+  met = runs.flat_map(run => run)
+  calendar = date(events[0].0.year, 1, 1).through(date(events[events.size - 1].0.year, 12, 31))
+  excused = calendar.filter(day => is_off(plan, day) and not met.has(day))
+  bands = page.all_of("year")
+  expect bands.flat_map(band => band.all_of("excused").map(dot => band.date_around(dot))) == excused
+  expect bands
+      .flat_map(band => band.all_of("day"))
+      .filter(cell => cell.text.ends_with(" (day off)"))
+      .map(cell => cell.date())
+    == excused
+
   var labels: List<Text> = ["No data"]
   if not zeros.is_empty() { labels.push("Zero") }
+  if not excused.is_empty() { labels.push("Excused day off") }
   if not records.is_empty() { labels.push("Record at the time") }
   if best is some((day, amount)) { labels.push("Best day: {amount} on {day}") }
   if plan.goal is some(goal) { labels.push("Goal: {goal.to_int(:down)} a day") }
@@ -341,7 +353,7 @@ test "every day pulls on the drawn classes, whether its total is repeated, zero 
 
 // What the style sheet sets this property to, for an element whose only class is this one.
 fn styled(class: Str, property: Str) -> Text? {
-  sheet = style.text().trim_prefix("<style>")
+  sheet = "{style.text()}{excused_style.text()}".replace("<style>", "").replace("</style>", "")
   var found: Text? = none
   for rule in sheet.split('}') {
     (selectors, some(settings)) = rule.cut('{') else continue
@@ -362,6 +374,7 @@ test "the style sheet shows every line, and hides no cell's color" {
   }
 
   for class in ["month", "longest"] { expect styled(class, "fill") == some("none") }
+  expect styled("excused", "fill") is some(fill) and fill != "none" and fill != "#ffffff"
   for class in ["day", "no-data"] { expect styled(class, "fill") is none }
 }
 
@@ -380,4 +393,20 @@ test "threads are painted behind the cells, and marks in front of them" {
   }
 
   expect painted.size == 366
+}
+
+test "an excused day keeps its color and its ring, diamond or star, and its dot is painted on it" {
+  events = [(date(2024, 1, 1), 0), (date(2024, 1, 2), 1), (date(2024, 1, 3), 2)]
+  plan = Plan { goal: some(3), weekdays_off: WeekdaysOff { days: [:mon, :tue, :wed] } }
+  expect_right_marks(events, :monday, plan)
+
+  band = drawn(events, :monday, plan: plan).all_of("year")[0]
+  plain = drawn(events, :monday).all_of("year")[0]
+  expect band.all_of("day").map(cell => cell.attributes)
+    == plain.all_of("day").map(cell => cell.attributes)
+  for at, element in band.elements {
+    if element.has_class("excused") {
+      expect band.elements[at - 1].date() == band.date_around(element)
+    }
+  }
 }
