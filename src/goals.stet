@@ -32,9 +32,39 @@ pub WeekdaysOff is FromText {
   }
 }
 
+// Includes both ends.
+pub data Holiday { from: Date, to: Date }
+
+spec fn Holiday.covers(self, date: Date) -> Bool {
+  @from.day_number() <= date.day_number() <= @to.day_number()
+}
+
+// Says for each day of the series whether it's in a holiday. It doesn't walk through each holiday,
+// since there may be many, and each may be centuries long.
+fn mark_holidays(holidays: [Holiday], series: Series) -> List<Bool> {
+  // For each day, the latest end of a holiday that begins on it, or before the series for day 0.
+  var ends = List.filled(series.totals.size, -1)
+  for holiday in holidays {
+    first = max(series.index_of(holiday.from), 0)
+    if first < ends.size { ends[first] = max(ends[first], series.index_of(holiday.to)) }
+  }
+
+  var marks = List<Bool>(), off_until = -1
+  for day, end in ends {
+    off_until = max(off_until, end)
+    marks.push(day <= off_until)
+  }
+
+  marks
+}
+
 pub type Standing = met | excused | missed
 
-pub data Plan { goal: Goal? = none, weekdays_off: WeekdaysOff = WeekdaysOff {} }
+pub data Plan {
+  goal: Goal? = none,
+  weekdays_off: WeekdaysOff = WeekdaysOff {},
+  holidays: List<Holiday> = [],
+}
 
 pub spec fn Plan.is_met_by(self, total: Amount?) -> Bool {
   total is some(amount) and if @goal is some(goal) { amount >= goal } else { amount > 0 }
@@ -42,6 +72,7 @@ pub spec fn Plan.is_met_by(self, total: Amount?) -> Bool {
 
 pub spec fn Plan.is_off(self, date: Date) -> Bool {
   @weekdays_off.days.any(day => day.number == date.weekday())
+    or @holidays.any(holiday => holiday.covers(date))
 }
 
 // There's one standing for each day of the series, and it's the right one.
@@ -56,10 +87,12 @@ pub fn Plan.judge(self, series: Series) -> List<Standing> {
   claim @gives(series, result)
 
   least = @goal else Amount.units(1)
+  is_holiday = mark_holidays(@holidays, series)
   List.filled_by(series.totals.size, day => {
     if series.totals[day] is some(total) and total >= least {
       :met
-    } else if @weekdays_off.days.any(off => off.number == series.date_at(day).weekday()) {
+    } else if is_holiday[day]
+        or @weekdays_off.days.any(off => off.number == series.date_at(day).weekday()) {
       :excused
     } else {
       :missed

@@ -35,3 +35,24 @@ test "each name is its own weekday" {
   expect judged("0 0 0 0 0 0 0 0", plan)
     == List.filled_by(8, i => if i % 7 == day { "excused" } else { "missed" }).join(" ")
 }
+
+test "holidays may overlap, come in any order and reach beyond the calendar" {
+  holidays = input.read_holidays("""
+    from,to
+    2024-01-05,2024-01-05
+    2024-01-04,2024-01-07
+    2024-01-04,
+    2024-01-09,9999-12-31
+    0000-01-01,2024-01-02
+    2023-12-31,
+    2025-01-01,
+    """)
+  expect judged(". 1 . . . . . . . .", Plan { holidays })
+    == "excused met missed excused excused excused excused missed excused excused"
+}
+
+test "a holiday that's just outside the calendar excuses none of it" {
+  series = input.read_events("time,amount\n2024-06-01,0", LocalDays {})
+  holidays = input.read_holidays("from,to\n2023-12-01,2023-12-31\n2025-01-01,2025-01-31")
+  expect Plan { holidays }.judge(series) == List.filled(366, Standing.missed)
+}

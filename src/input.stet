@@ -1,8 +1,9 @@
-// Reads the two CSV files: the events, and the table of clock changes.
+// Reads the CSV files: the events, the table of clock changes, and the holidays.
 import csv
 import time { Date, DayNumber }
 import zone
 import ./clocks { Change, ClockTable, Instant, LocalDays, Offset, Seconds, Stamp }
+import ./goals { Holiday }
 import ./totals { Amount, Series, Totals, max_years }
 
 // What's wrong with a file. It has no line if it's about the file as a whole.
@@ -99,6 +100,24 @@ pub fn read_clock_table(file: [u8]) -> ClockTable {
 
   if changes.is_empty() { fail BadInput { message: "the clock table has no rows" } }
   ClockTable.of(changes) else fail BadInput { message: "two rows have the same instant" }
+}
+
+fn read_date(line: Int, text: Str) -> Date {
+  some(:date(date)) =
+    parse_stamp(text) else fail bad_line(line, "expected a date such as 2024-12-24, with no time")
+  date
+}
+
+pub fn read_holidays(file: [u8]) -> List<Holiday> {
+  var holidays = List<Holiday>()
+  each_row(file, "from", "to", (line, from_text, to_text) => {
+    from = read_date(line, from_text)
+    to = if to_text.is_empty() { from } else { read_date(line, to_text) }
+    if to < from { fail bad_line(line, "the holiday ends before it begins") }
+    holidays.push(Holiday { from, to })
+  })
+
+  holidays
 }
 
 fn day_with_line(day: DayNumber, first_lines: Map<DayNumber, Int>) -> Text {

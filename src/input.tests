@@ -191,3 +191,25 @@ test "a bad clock table is refused" {
   expect read_clock_table("from,offset\n2024-01-01T00:00Z,CET") fails BadInput { line: some(2), .. }
   expect read_clock_table("{new_york}\n2024-03-10T07:00Z,-03:00") fails BadInput { line: none, .. }
 }
+
+fn holidays_in(file: Str) -> Text {
+  holidays = read_holidays(file) catch e { return "{e.line else 0}: {e.message}" }
+  holidays.map(holiday => "{holiday.from}/{holiday.to}").join(" ")
+}
+
+test holidays_in {
+  "from,to"                          => ""
+  "from,to\n2024-12-24,2024-12-24"   => "2024-12-24/2024-12-24"
+  "from,to\n0000-01-01,9999-12-31"   => "0000-01-01/9999-12-31"
+  "from,to\n20241224,2024-W52-4"     => "2024-12-24/2024-12-26"
+  "\u{feff}To,Name, FROM\r\n,,\r\n ,Easter, 2024-03-31\r\n" => "2024-03-31/2024-03-31"
+  ""                                 => "1: expected a header that names the columns from and to"
+  "from\n2024-12-24"                 => "1: expected a header that names the columns from and to"
+  "from,to\n\n2024-12-26,2024-12-25" => "3: the holiday ends before it begins"
+}
+
+test "a holiday's dates have to be bare dates" {
+  bad = each("2023-02-29", "2024-12", "2024-12-24T00:00", "2024-12-24T00:00Z", "2024-12-24Z", "x")
+  expect holidays_in("from,to\n{each("{bad},", "2020-01-01,{bad}", ",2024-12-24")}")
+    == "2: expected a date such as 2024-12-24, with no time"
+}

@@ -19,6 +19,7 @@ data Options {
   day_start: time.Hour = 0,         // the hour at which your day begins
   goal: Goal?,                      // the least total that counts toward a streak
   off: WeekdaysOff?,                // the weekdays that don't break a streak, such as sat,sun
+  holidays: cli.File?,              // CSV of more days off, with the columns from and to
   classes: ClassCount = 5,          // how many colors to use
   week_start: WeekStart = :monday,  // the weekday in the top row
   title: Text = "A Year of Days",   // the picture's heading
@@ -55,6 +56,7 @@ fn would_overwrite_input(options: Options) -> Bool {
   events: Path = options.events?.path() else "/dev/stdin"
   io.is_same_file(out, events)
     or (options.clocks is some(clocks) and io.is_same_file(out, clocks.path()))
+    or (options.holidays is some(holidays) and io.is_same_file(out, holidays.path()))
 }
 
 // Whether saving here would replace a file that's neither empty nor a picture.
@@ -86,9 +88,15 @@ fn read_map(options: Options) -> HeatMap {
     }
   }
 
+  var plan = Plan { goal: options.goal, weekdays_off: options.off else WeekdaysOff {} }
+  if options.holidays is some(file) {
+    plan.holidays = input.read_holidays(io.read(file.path())) catch BadInput(problem) {
+      fail bad_input(file, problem)
+    }
+  }
+
   events = io.reader_or_stdin(options.events?.path()).read_all()
   series = input.read_events(events, days) catch problem { fail bad_input(options.events, problem) }
-  plan = Plan { goal: options.goal, weekdays_off: options.off else WeekdaysOff {} }
   HeatMap(series, options.week_start, options.classes, plan)
 }
 

@@ -1,6 +1,7 @@
 // These tests run the real main on a simulated machine.
 import file_details
 import server/scenarios { CommandResult, check_all_or_nothing, run_command, start_command }
+import ./picture as reader
 
 const events = """
   time,amount
@@ -415,5 +416,57 @@ test "the dot's style and key are only in a picture that has an excused day" wit
 
     every_day = "time,amount\n{daily("2023-01-01", 365)}"
     expect run_command("--off sun", input: every_day) == run_command("", input: every_day)
+  })
+}
+
+const closures = """
+  name,From,To
+  New Year,2025-01-01,
+  Closed,2024-12-24,2024-12-31
+  Christmas,2024-12-25,2024-12-26
+  Long ago,1800-01-01,1800-01-02
+  """
+
+const december_sales = """
+  time,amount
+  2024-12-17,4
+  2024-12-19,1
+  2024-12-20,2
+  2024-12-21,6
+  2024-12-23,3
+  2024-12-27,-2
+  2025-01-02,6
+  2025-01-03,1
+  2025-01-04,0
+  """
+
+test "a streak is outlined through the holidays and across New Year" with scenarios {
+  scenarios.run(main, autostart: false, files: [("h.csv", closures)], () => {
+    drawing = run_command("--off sun,sat,sun --holidays h.csv", input: december_sales).stdout
+    outlined = reader.read(drawing).all_of("year").map(band => {
+      [outline] = band.all_of("longest") else panic("a band has one outline")
+      dates = band.dates_inside(outline)
+      "{dates.size} from {dates[0]} to {dates[dates.size - 1]}"
+    })
+
+    expect outlined == ["13 from 2024-12-19 to 2024-12-31", "3 from 2025-01-01 to 2025-01-03"]
+    expect drawing.contains(">Longest streak: 6 days, 2024-12-19 to 2025-01-03<")
+    expect drawing.contains(">Sat 2024-12-21: 6<")
+    expect drawing.contains(">Fri 2024-12-27: -2 (day off)<")
+    expect drawing.contains(">Sat 2025-01-04: 0 (day off)<")
+    expect drawing.contains(">Sun 2025-06-01: no data (day off)<")
+  })
+}
+
+test "the holidays are an input like the others" with scenarios {
+  with_tool(() => {
+    rows = "from,to\n2024-01-01,\n2024-12-26,2024-12-24\n"
+    scenarios.write_file("h.csv", rows)
+    expect run_command("events --holidays h.csv")
+      == refused(1, "h.csv, line 3: the holiday ends before it begins")
+    expect run_command("events --holidays x") == refused(2, "\"x\": no such file or folder")
+    expect run_command("events --holidays h.csv -o h.csv")
+      == refused(2, "--out names an input file")
+    expect scenarios.read_file("h.csv") == some(rows)
   })
 }

@@ -1,7 +1,7 @@
 // These tests draw some events, read the picture back and check what it tells a reader.
 import ./classes { ClassCount }
 import ./clocks { LocalDays }
-import ./goals { Plan, Weekday, WeekdaysOff }
+import ./goals { Holiday, Plan, Weekday, WeekdaysOff }
 import ./grid { WeekStart }
 import ./input
 import ./picture { Element, Group, Picture }
@@ -139,6 +139,7 @@ fn filled_in(run: [Date]) -> List<Date> {
 
 fn is_off(plan: Plan, day: Date) -> Bool {
   plan.weekdays_off.days.has(Weekday.all[day.weekday() - 1])
+    or plan.holidays.any(holiday => holiday.from <= day and day <= holiday.to)
 }
 
 // The model reads the rules straight off the events, which are in order and have one date each.
@@ -246,20 +247,28 @@ test "the streaks, records and zeros that are marked match a simple model" (
 
 type SmallGoal = Int where 1 <= it <= 3
 type SomeWeekdays = List<Weekday> where it.size <= 6
+type DaysLater = Int where 0 <= it <= 60
+type Breaks = List<(DaysLater, SpellDays)> where it.size <= 4
 
 test "with a goal and days off, what's marked matches the model too" (
   start: (StartYear, DecemberDay),
   spells: Spells,
   goal: SmallGoal?,
   off: SomeWeekdays,
+  breaks: Breaks,
   week_start: WeekStart,
 ) {
+  first = date(start.0, 12, start.1)
   plan = Plan {
     goal: goal.map(least => goals.Goal(least)),
     weekdays_off: WeekdaysOff { days: off },
+    holidays: breaks.map(((later, days)) => Holiday {
+      from: plus(first, later),
+      to: plus(first, later + days - 1),
+    }),
   }
 
-  expect_right_marks(events_from(date(start.0, 12, start.1), spells), week_start, plan)
+  expect_right_marks(events_from(first, spells), week_start, plan)
 }
 
 test "a streak runs through a weekend at New Year, and only its met days earn it a thread" {

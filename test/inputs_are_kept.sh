@@ -5,6 +5,7 @@ set -eu
 
 printf 'time,amount\n2024-02-29T18:00Z,12.5\n' > events.original
 printf 'from,offset\n2024-01-01T00:00Z,+01:00\n' > clocks.original
+printf 'from,to\n2024-02-29,\n' > holidays.original
 { echo 'A line that the caller skips'; cat events.original; } > prefaced.original
 "$PROGRAM" events.original > picture
 
@@ -49,5 +50,7 @@ try_outputs events.original 'cat input | "$PROGRAM" -o "$out"' "isn't a picture"
 try_outputs prefaced.original '{ read -r line; "$PROGRAM" -o "$out"; } < input'
 try_outputs clocks.original '"$PROGRAM" --clocks input -o "$out" < events.original'
 try_outputs clocks.original '"$PROGRAM" events.original --clocks /dev/stdin -o "$out" < input'
+try_outputs holidays.original '"$PROGRAM" --holidays input -o "$out" < events.original'
+try_outputs holidays.original '"$PROGRAM" events.original --holidays /dev/stdin -o "$out" < input'
 
 [ "$failures" = 0 ] || { echo "$failures cases failed"; exit 1; }

@@ -75,6 +75,7 @@ for bad in missing/file folder saved.svg/file dangling "$(printf '%0300d' 0)" lo
   for out in saved.svg new.svg; do
     expect_exit 2 "$PROGRAM" "$bad" --out "$out"
     expect_exit 2 "$PROGRAM" events.csv --clocks "$bad" --out "$out"
+    expect_exit 2 "$PROGRAM" events.csv --holidays "$bad" --out "$out"
   done
 
   expect_exit 3 "$PROGRAM" events.csv --out "$bad"
