@@ -10,20 +10,22 @@ import ./goals { Goal, Plan, WeekdaysOff }
 import ./grid { WeekStart }
 import ./heat_map { HeatMap }
 import ./input { BadInput }
+import ./summary
 import ./svg
 
 // Draws timestamped amounts as a calendar heat map, in SVG.
 data Options {
-  events: cli.File?,                // CSV with the columns time and amount, or else standard input
-  clocks: cli.File?,                // CSV of clock changes, with the columns from and offset
-  day_start: time.Hour = 0,         // the hour at which your day begins
-  goal: Goal?,                      // the least total that counts toward a streak
-  off: WeekdaysOff?,                // the weekdays that don't break a streak, such as sat,sun
-  holidays: cli.File?,              // CSV of more days off, with the columns from and to
-  classes: ClassCount = 5,          // how many colors to use
+  events: cli.File?,  // CSV with the columns time and amount, or else standard input
+  clocks: cli.File?,  // CSV of clock changes, with the columns from and offset
+  day_start: time.Hour = 0,  // the hour at which your day begins
+  goal: Goal?,  // the least total that counts toward a streak
+  off: WeekdaysOff?,  // the weekdays that don't break a streak, such as sat,sun
+  holidays: cli.File?,  // CSV of more days off, with the columns from and to
+  classes: ClassCount = 5,  // how many colors to use
   week_start: WeekStart = :monday,  // the weekday in the top row
-  title: Text = "A Year of Days",   // the picture's heading
-  out: cli.File?,                   // where to save the picture, in place of printing it
+  title: Text = "A Year of Days",  // the picture's heading
+  summary: Bool,  // print the streaks and each month's total, in place of the picture
+  out: cli.File?,  // where to save the picture, in place of printing it
 }
 
 Options is cli.Cli {
@@ -100,18 +102,31 @@ fn read_map(options: Options) -> HeatMap {
   HeatMap(series, options.week_start, options.classes, plan)
 }
 
+fn print_summary(map: HeatMap) {
+  io.with_stdout(add => add(summary.write(map))) catch e {
+    fail Failure { exit_code: 3, message: "couldn't write the summary: {e}" }
+  }
+}
+
 fn run(options: Options) {
+  claim before print_summary(_) { options.out is none or io.save_or_print returned _ }
+
   if would_overwrite_input(options) {
     fail Failure { exit_code: 2, message: "--out names an input file" }
   }
 
   out = options.out?.path()
   check_replaceable(out)
-  picture = svg.draw(read_map(options), options.title)
+  map = read_map(options)
+  if out is not none or not options.summary {
+    picture = svg.draw(map, options.title)
 
-  // The file may have been filled meanwhile, as by `export | tee a.csv | days -o a.csv`.
-  check_replaceable(out)
-  io.save_or_print(out, add => add(picture)) catch e { fail unwritable(e) }
+    // The file may have been filled meanwhile, as by `export | tee a.csv | days -o a.csv`.
+    check_replaceable(out)
+    io.save_or_print(out, add => add(picture)) catch e { fail unwritable(e) }
+  }
+
+  if options.summary { print_summary(map) }
 }
 
 // There's one way to write a file, and that path is checked once the inputs have been read.

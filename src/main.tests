@@ -470,3 +470,41 @@ test "the holidays are an input like the others" with scenarios {
     expect scenarios.read_file("h.csv") == some(rows)
   })
 }
+
+test "the summary takes the picture's place, or follows its save" with scenarios {
+  with_tool(() => {
+    printed = run_command("events --summary")
+    expect printed.stdout.starts_with("Days: 2024-02-28 to 2024-06-30\n")
+    expect run_command("events --summary -o map.svg") == printed
+    expect scenarios.read_file("map.svg") == some(run_command("events").stdout)
+  })
+}
+
+test "no summary is printed if the picture isn't saved, or an input is refused" with scenarios {
+  with_tool(() => {
+    scenarios.write_file("h.csv", "from,to\n2024-01-01,\n2024-12-26,2024-12-24\n")
+    scenarios.write_file("wide.csv", "time,amount\n2024-01-01,1\n1924-12-31,0\n")
+    (arguments, exit_code) = each(
+      ("events -o nowhere/map.svg", 3),
+      ("events -o berlin", 2),
+      ("events --holidays h.csv -o h.csv", 2),
+      ("events --holidays h.csv", 1),
+      ("wide.csv", 1),
+    )
+    ended = run_command("{arguments} --summary")
+    expect ended.exit_code == exit_code and ended.stdout == ""
+  })
+}
+
+test "the summary gives the span, the streaks and the best day" with scenarios {
+  with_tool(() => {
+    input = "time,amount\n{daily("2020-01-01", 1200)}2023-04-16,1500.5\n2023-04-17,0"
+    expect run_command("--off mon --summary", input: input).stdout.starts_with("""
+      Days: 2020-01-01 to 2023-04-17
+      Longest streak: 1,200 days, 2020-01-01 to 2023-04-14
+      Current streak: 1 day, 2023-04-16 to 2023-04-16
+      Best day: 1,500.5 on 2023-04-16
+
+      """)
+  })
+}

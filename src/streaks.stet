@@ -92,3 +92,20 @@ pub fn longest(standings: [Standing]) -> Streak? {
 
   find_all(standings).min_by(streak => (-streak.length, streak.first))
 }
+
+// It's the one streak that no missed day follows, up to and including today, or else none.
+pub spec fn is_current(standings: [Standing], today: Int, candidate: Streak?) -> Bool {
+  every streak: Streak {
+    (candidate == some(streak))
+      == (is_whole(standings, streak)
+        and every day in streak.last + 1..=today { standings.get(day) != some(:missed) })
+  }
+}
+
+pub fn current(standings: [Standing], today: Size) -> Streak? {
+  require today < standings.size and not standings[today + 1..].has(:met)
+  claim is_current(standings, today, result)
+
+  latest = try find_all(standings).last()
+  if standings[latest.last..=today].has(:missed) { none } else { latest }
+}

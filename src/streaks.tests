@@ -33,3 +33,10 @@ test "excused days add nothing to a streak's length" {
   expect longest(standings_of("+....+-+++")) == some(Streak { first: 7, last: 9, length: 3 })
   expect longest(standings_of("++-+....+")) == some(Streak { first: 0, last: 1, length: 2 })
 }
+
+test "a streak is current until a day is missed, and days after today don't count" {
+  expect current(standings_of("+++-+.+.--"), 7) == some(Streak { first: 4, last: 6, length: 2 })
+  expect current(standings_of("+++-+.+.--"), 8) is none
+  expect current(standings_of("+-."), 2) is none
+  expect current(standings_of("..."), 2) is none
+}

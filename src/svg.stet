@@ -6,6 +6,7 @@ import ./grid { Place, Row, place_of }
 import ./heat_map { Cell, HeatMap }
 import ./palette { Color, color_of }
 import ./totals { Amount, show }
+import ./wording { best_day_text, days_text, streak_text }
 
 // Sizes in pixels. Outlines run along the gaps between cells.
 const cell_size = 14
@@ -46,8 +47,6 @@ const excused_style: Html = """
   """
 
 data Point { x: Int, y: Int }
-
-fn days_text(count: Int) -> Text { count.with_noun("day", "days").with_commas() }
 
 fn center_of(place: Place) -> Point {
   Point { x: place.column * pitch + pitch / 2, y: place.row * pitch + pitch / 2 }
@@ -194,11 +193,7 @@ fn mark_keys(map: HeatMap) -> List<Key> {
       keys.push(Key { symbol: diamond(origin), label: "Record at the time" })
     }
 
-    total = map.series.totals[day] else panic("a record day has a total")
-    keys.push(Key {
-      symbol: star(origin),
-      label: "Best day: {show(total)} on {map.series.date_at(day)}",
-    })
+    keys.push(Key { symbol: star(origin), label: "Best day: {best_day_text(map.series, day)}" })
   }
 
   if map.plan.goal is some(goal) {
@@ -213,10 +208,9 @@ fn mark_keys(map: HeatMap) -> List<Key> {
   }
 
   if map.longest_streak is some(streak) {
-    dates = "{map.series.date_at(streak.first)} to {map.series.date_at(streak.last)}"
     keys.push(Key {
       symbol: "<path class='longest' d='M-6 -6H6V6H-6Z'/>",
-      label: "Longest streak: {days_text(streak.length)}, {dates}",
+      label: "Longest streak: {streak_text(map.series, streak)}",
     })
   }
 

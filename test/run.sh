@@ -51,6 +51,16 @@ timeout 60 cmp pipe printed.svg &
 expect_exit 0 timeout 60 "$PROGRAM" events.csv --out pipe
 wait $!
 
+# The summary follows the picture, and if it's lost, the exit code says so.
+"$PROGRAM" events.csv --summary > summary
+"$PROGRAM" events.csv --summary --out /dev/stdout > both
+cat printed.svg summary | cmp - both
+expect_exit 3 sh -c '"$PROGRAM" events.csv --summary --out kept.svg > /dev/full'
+expect_text err "couldn't write the summary"
+cmp printed.svg kept.svg
+expect_exit 3 "$PROGRAM" events.csv --summary --out /dev/full
+test ! -s out
+
 # Exports write 9999-12-31 for "no date".
 { cat events.csv; echo 9999-12-31,1; } > stray.csv
 expect_exit 1 "$PROGRAM" stray.csv
