@@ -508,3 +508,127 @@ test "the summary gives the span, the streaks and the best day" with scenarios {
       """)
   })
 }
+
+fn expect_summary(options: Str, input: Str, expected: Str) {
+  expect run_command("{options} --summary", input: input)
+    == CommandResult { stdout: "{expected}\n" }
+}
+
+test "a shop's summary counts its weekend as excused" with scenarios {
+  input = """
+    time,amount
+    2024-02-27,500
+    2024-02-28,600.5
+    2024-02-29,650
+    2024-03-01,900
+    2024-03-02,20
+    2024-03-04T09:00,300
+    2024-03-04T15:00,400
+    2024-03-05,300
+    """
+  expected = """
+    Days: 2024-02-27 to 2024-03-05
+    Longest streak: 5 days, 2024-02-27 to 2024-03-04
+    Current streak: none
+    Best day: 900 on 2024-03-01
+    2024-02: total 1,750.5, met 3, missed 0, excused 0
+    2024-03: total 1,920, met 2, missed 1, excused 2
+    2024: total 3,670.5, met 5, missed 1, excused 2
+    """
+  with_tool(() => expect_summary("--goal 500 --off sat,sun", input, expected))
+}
+
+test "each year's line follows its months', and the picture is saved too" with scenarios {
+  expected = """
+    Days: 2024-12-17 to 2025-01-04
+    Longest streak: 6 days, 2024-12-19 to 2025-01-03
+    Current streak: 6 days, 2024-12-19 to 2025-01-03
+    Best day: 6 on 2024-12-21
+    2024-12: total 14, met 5, missed 1, excused 9
+    2024: total 14, met 5, missed 1, excused 9
+    2025-01: total 7, met 2, missed 0, excused 2
+    2025: total 7, met 2, missed 0, excused 2
+    """
+  with_tool(() => {
+    scenarios.write_file("h.csv", closures)
+    expect_summary("--off sun,sat,sun --holidays h.csv -o shop.svg", december_sales, expected)
+    expect scenarios.read_file("shop.svg")
+      == some(run_command("--off sat,sun --holidays h.csv", input: december_sales).stdout)
+  })
+}
+
+test "a month off has no data, and doesn't make a streak longer" with scenarios {
+  input = """
+    time,amount
+    2024-01-31,1
+    2024-03-01,1
+    2024-03-03,1
+    2024-03-04,1
+    2024-03-05,1
+    2024-03-07,1
+    2024-03-08,1
+    2024-03-09,1
+    """
+  expected = """
+    Days: 2024-01-31 to 2024-03-09
+    Longest streak: 3 days, 2024-03-03 to 2024-03-05
+    Current streak: 3 days, 2024-03-07 to 2024-03-09
+    Best day: 1 on 2024-01-31
+    2024-01: total 1, met 1, missed 0, excused 0
+    2024-02: no data, met 0, missed 0, excused 29
+    2024-03: total 7, met 7, missed 2, excused 0
+    2024: total 8, met 8, missed 2, excused 29
+    """
+  with_tool(() => {
+    scenarios.write_file("h.csv", "from,to\n2024-02-01,2024-02-29\n")
+    expect_summary("--holidays h.csv", input, expected)
+  })
+}
+
+test "clocks and the starting hour move events, but not holidays" with scenarios {
+  input = """
+    time,amount
+    2024-03-29T18:00Z,5
+    2024-04-01T01:59Z,4.999999
+    2024-04-01T02:00Z,2
+    2024-04-02T01:00Z,3
+    """
+  expected = """
+    Days: 2024-03-29 to 2024-04-01
+    Longest streak: 1 day, 2024-03-29 to 2024-03-29
+    Current streak: 1 day, 2024-04-01 to 2024-04-01
+    Best day: 5 on 2024-03-29
+    2024-03: total 9.999999, met 1, missed 1, excused 1
+    2024-04: total 5, met 1, missed 0, excused 0
+    2024: total 14.999999, met 2, missed 1, excused 1
+    """
+  with_tool(() => {
+    scenarios.write_file(
+      "c.csv",
+      "from,offset\n2023-10-29T01:00Z,+01:00\n2024-03-31T01:00Z,+02:00\n",
+    )
+    scenarios.write_file("h.csv", "from,to\n2024-03-31,\n")
+    expect_summary("--clocks c.csv --day-start 4 --goal 5 --holidays h.csv", input, expected)
+  })
+}
+
+test "a summary may have no streak or best day, and totals beyond a day's limit" with scenarios {
+  input = """
+    time,amount
+    2023-11-30,0
+    2024-01-01,-9000000000000
+    2024-01-02,-9000000000000.000001
+    """
+  expected = """
+    Days: 2023-11-30 to 2024-01-02
+    Longest streak: none
+    Current streak: none
+    Best day: none
+    2023-11: total 0, met 0, missed 1, excused 0
+    2023-12: no data, met 0, missed 31, excused 0
+    2023: total 0, met 0, missed 32, excused 0
+    2024-01: total -18,000,000,000,000.000001, met 0, missed 2, excused 0
+    2024: total -18,000,000,000,000.000001, met 0, missed 2, excused 0
+    """
+  with_tool(() => expect_summary("", input, expected))
+}

@@ -1,10 +1,12 @@
 // What --summary prints. Days are positions in the heat map's series.
 import ./heat_map { HeatMap }
+import ./periods { Period }
 import ./streaks { Streak }
+import ./totals { show_units }
 import ./wording { best_day_text, streak_text }
 
 // It covers the days from the first that has data to the last.
-data Summary { first: Size, last: Size, current_streak: Streak? }
+data Summary { first: Size, last: Size, current_streak: Streak?, years: List<periods.Year> }
 
 fn summarize(map: HeatMap) -> Summary {
   claim map.series.totals[result.first] is not none and map.series.totals[result.last] is not none
@@ -16,17 +18,36 @@ fn summarize(map: HeatMap) -> Summary {
 
   first = map.series.totals.find_where(total => total is not none) else panic("a day has data")
   last = map.series.totals.find_last_where(total => total is not none) else panic("a day has data")
-  Summary { first, last, current_streak: streaks.current(map.standings, last) }
+  Summary {
+    first,
+    last,
+    current_streak: streaks.current(map.standings, last),
+    years: periods.years_of(map, first, last),
+  }
+}
+
+fn line(name: Str, period: Period) -> Text {
+  total = if period.has_data { "total {show_units(period.units)}" } else { "no data" }
+  "{name}: {total}, met {period.met}, missed {period.missed}, excused {period.excused}\n"
 }
 
 pub fn write(map: HeatMap) -> Text {
   summary = summarize(map)
   series = map.series
-  """
+  var text = """
     Days: {series.date_at(summary.first)} to {series.date_at(summary.last)}
     Longest streak: {map.longest_streak.map(streak => streak_text(series, streak)) else "none"}
     Current streak: {summary.current_streak.map(streak => streak_text(series, streak)) else "none"}
     Best day: {map.best_day.map(day => best_day_text(series, day)) else "none"}
 
     """
+  for year in summary.years {
+    for month in year.months {
+      text.add(line("{series.date_at(month.first).year_month()}", month))
+    }
+
+    text.add(line(series.date_at(year.whole.first).year.zero_pad(4), year.whole))
+  }
+
+  text
 }

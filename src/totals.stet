@@ -8,6 +8,13 @@ pub type Amount = Decimal(6)
 // An amount as people write it, such as 1,234.5.
 pub fn show(amount: Amount) -> Text { amount.text().without_trailing_zeros().with_commas() }
 
+// The same for a sum of amounts, in their units, which may be too large to be one.
+pub fn show_units(units: i128) -> Text {
+  sign = if units < 0 { "-" } else { "" }
+  (whole, fraction) = (units.abs() / 1_000_000, Int(units.abs() % 1_000_000))
+  "{sign}{whole}.{fraction.zero_pad(6)}".without_trailing_zeros().with_commas()
+}
+
 // A day with no events has no entry.
 pub type Totals { pub readonly by_day: Map<DayNumber, Amount> }
 

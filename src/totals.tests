@@ -7,6 +7,10 @@ test show {
   0.000_001 => "0.000001"
 }
 
+test "a sum is written as an amount is" (amount: Amount) {
+  expect show_units(amount.units) == show(amount)
+}
+
 test "tenths add up exactly" {
   var totals = Totals.new()
   totals.add(1, 0.1)
