@@ -23,3 +23,24 @@ awk -F '[T,.]' 'NR > 1 { cents[$1] += $3 * 100 + $4 }
 sed -n 's/^<rect class="day" .*<title>... \([0-9-]*\): \([0-9,.]*\)<.*/\1 \2/p' century.svg | tr -d , |
   awk '{ printf "%s %.0f\n", $1, $2 * 100 }' > drawn
 cmp expected drawn
+
+# 200,000 overlapping holidays, each thousands of years long, give every day up to 1999 off.
+awk 'BEGIN {
+  print "from,to"
+  for (i = 0; i < 200000; i++) printf "%04d-01-01,1999-12-%02d\n", i % 1999, 1 + i % 31
+}' > holidays.csv
+"$PROGRAM" events.csv --classes 9 --goal 150000 --off sat,sun --holidays holidays.csv \
+  --summary --out goals.svg > summary
+
+test "$(grep -c '^19..: .* missed 0,' summary)" = 50
+test "$(grep -c '^20..: .* missed [1-9]' summary)" = 50
+
+# The goal and the days off change no cell's total or color.
+cells() { sed -n 's/ (day off)//; s/^\(<rect class="day.*<\/rect>\).*/\1/p' "$1"; }
+cells century.svg > plain-cells
+cells goals.svg | cmp - plain-cells
+
+# Each month's total and count of met days is awk's.
+awk '{ month = substr($1, 1, 7); cents[month] += $2; met[month] += $2 >= 15000000 }
+  END { for (month in cents) printf "%s %.0f %d\n", month, cents[month], met[month] }' expected | sort > months
+grep '^....-..:' summary | tr -d ,: | awk '{ printf "%s %.0f %d\n", $1, $3 * 100, $5 }' | cmp - months
