@@ -42,15 +42,39 @@ spec fn Holiday.covers(self, date: Date) -> Bool {
 // Says for each day of the series whether it's in a holiday. It doesn't walk through each holiday,
 // since there may be many, and each may be centuries long.
 fn mark_holidays(holidays: [Holiday], series: Series) -> List<Bool> {
+  claim result.size == series.totals.size
+  claim every day, is_marked in result {
+    is_marked == holidays.any(
+      holiday => series.index_of(holiday.from) <= day <= series.index_of(holiday.to)
+    )
+  }
+
   // For each day, the latest end of a holiday that begins on it, or before the series for day 0.
   var ends = List.filled(series.totals.size, -1)
-  for holiday in holidays {
+  for at, holiday in holidays {
+    invariant ends.size == series.totals.size
+    invariant every done in holidays[..at] {
+      spec start = max(series.index_of(done.from), 0)
+      start >= ends.size or series.index_of(done.to) <= ends[start]
+    }
+
+    invariant every day, end in ends {
+      end == -1
+        or holidays.any(
+          some_holiday => series.index_of(some_holiday.from) <= day
+            and series.index_of(some_holiday.to) == end
+        )
+    }
+
     first = max(series.index_of(holiday.from), 0)
     if first < ends.size { ends[first] = max(ends[first], series.index_of(holiday.to)) }
   }
 
   var marks = List<Bool>(), off_until = -1
   for day, end in ends {
+    invariant every earlier in 0..day { ends[earlier] <= off_until }
+    invariant off_until == -1 or ends[..day].has(off_until)
+
     off_until = max(off_until, end)
     marks.push(day <= off_until)
   }

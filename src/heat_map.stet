@@ -199,3 +199,40 @@ fn HeatMap.cell_at(self, index: Int) -> Cell {
     standing: @standings[index],
   }
 }
+
+pub proof fn more_days_off_never_shorten_the_longest(before: HeatMap, after: HeatMap) {
+  require before.series == after.series and before.plan.goal == after.plan.goal
+  require every date: Date {
+    if before.plan.is_off(date) { after.plan.is_off(date) }
+  }
+
+  claim if before.longest_streak is some(had) {
+    after.longest_streak is some(has) and has.length >= had.length
+  }
+
+  if before.longest_streak is some(had) {
+    prove every day in 0..before.standings.size {
+      (before.standings[day] is :met) == (after.standings[day] is :met)
+        and (before.standings[day] is :missed or after.standings[day] is not :missed)
+    }
+
+    prove streaks.is_unbroken(after.standings, had.first, had.last)
+    prove streaks.met_days(after.standings, had.first, had.last) == had.length
+  }
+}
+
+pub proof fn plans_change_no_total_color_or_record(
+  series: Series,
+  week_start: WeekStart,
+  count: ClassCount,
+  a: Plan,
+  b: Plan,
+) {
+  claim if HeatMap.new(series, week_start, count, a) returns one
+      and HeatMap.new(series, week_start, count, b) returns other {
+    one.series == other.series
+      and one.classes == other.classes
+      and one.is_record == other.is_record
+      and one.best_day == other.best_day
+  }
+}

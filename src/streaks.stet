@@ -60,6 +60,11 @@ pub fn find_all(standings: [Standing]) -> List<Streak> {
 
   var found = List<Streak>(), day = 0
   while day < standings.size {
+    // No run reaches from before this day to it or beyond.
+    invariant every first in 0..day {
+      every last in day..standings.size { not is_unbroken(standings, first, last) }
+    }
+
     if standings[day] is :met {
       streak = run_from(standings, day)
       found.push(streak)
@@ -74,8 +79,18 @@ pub fn find_all(standings: [Standing]) -> List<Streak> {
 
 // Runs from a met day as far as it can.
 fn run_from(standings: [Standing], first: Size) -> Streak {
+  require first < standings.size and standings[first] is :met
+  claim result.first == first and is_unbroken(standings, first, result.last)
+  claim result.length == met_days(standings, first, result.last)
+  claim every last in result.last + 1..standings.size { not is_unbroken(standings, first, last) }
+
   var last = first, length = 1, day = first + 1
   while day < standings.size and standings[day] is not :missed {
+    invariant is_unbroken(standings, first, last) and last < day <= standings.size
+    invariant every between in last + 1..day { standings[between] is :excused }
+    invariant length == met_days(standings, first, last)
+    invariant length == met_days(standings, first, day - 1)
+
     if standings[day] is :met {
       last = day
       length += 1

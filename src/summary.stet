@@ -15,6 +15,7 @@ fn summarize(map: HeatMap) -> Summary {
   }
 
   claim streaks.is_current(map.standings, result.last, result.current_streak)
+  claim periods.account_for(result.years, map, result.first, result.last)
 
   first = map.series.totals.find_where(total => total is not none) else panic("a day has data")
   last = map.series.totals.find_last_where(total => total is not none) else panic("a day has data")
