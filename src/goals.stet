@@ -52,7 +52,6 @@ fn mark_holidays(holidays: [Holiday], series: Series) -> List<Bool> {
   // For each day, the latest end of a holiday that begins on it, or before the series for day 0.
   var ends = List.filled(series.totals.size, -1)
   for at, holiday in holidays {
-    invariant ends.size == series.totals.size
     invariant every done in holidays[..at] {
       spec start = max(series.index_of(done.from), 0)
       start >= ends.size or series.index_of(done.to) <= ends[start]

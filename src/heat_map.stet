@@ -171,6 +171,7 @@ pub fn HeatMap.cells_of(self, year: time.Year) -> List<Cell> {
   prove every date: Date {
     if date.year == year { cells.any(cell => cell.date == date) }
   } by {
+    // A date's cell is as far into the list as the date is into its year.
     spec offset = @series.index_of(date) - first
     proof time.epoch_day_round_trip(date)
     prove cells[offset].date == date
@@ -211,11 +212,13 @@ pub proof fn more_days_off_never_shorten_the_longest(before: HeatMap, after: Hea
   }
 
   if before.longest_streak is some(had) {
+    // The same days are met, and no more are missed.
     prove every day in 0..before.standings.size {
       (before.standings[day] is :met) == (after.standings[day] is :met)
         and (before.standings[day] is :missed or after.standings[day] is not :missed)
     }
 
+    // So the old streak is still unbroken, and as long, and the new longest is no shorter.
     prove streaks.is_unbroken(after.standings, had.first, had.last)
     prove streaks.met_days(after.standings, had.first, had.last) == had.length
   }

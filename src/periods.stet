@@ -109,17 +109,12 @@ fn end_of_month(series: Series, day: Size) -> Size {
   date = series.date_at(day)
   last_date = date.year_month().last_day()
   end = series.index_of(last_date)
-  prove every other in day..=end { series.date_at(other).year_month() == date.year_month() } by {
-    time.epoch_day_is_monotonic(series.date_at(other), date)
-    time.epoch_day_is_monotonic(last_date, series.date_at(other))
-  }
 
+  // If the next day weren't a 1st, its month's 1st would come between it and this month's end.
   prove if end + 1 < series.totals.size { series.date_at(end + 1).day == 1 } by {
     spec next = series.date_at(end + 1)
     spec first_date = next.year_month().first_day()
-    time.epoch_day_is_monotonic(last_date, next)
     time.epoch_day_is_monotonic(last_date, first_date)
-    time.epoch_day_is_monotonic(first_date, next)
   }
 
   end

@@ -225,6 +225,8 @@ pub proof fn nearest_mean_is_no_worse(totals: [Amount], groups: [List<Amount>], 
   } by {
     // A group's own mean is one of the centers, so the nearest is no farther from any total.
     prove centers.has(mean(group, scale))
+
+    // What holds for each total holds for their sum.
     sum_le(
       group,
       total => nearest_miss(total, centers, scale),

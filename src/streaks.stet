@@ -89,7 +89,6 @@ fn run_from(standings: [Standing], first: Size) -> Streak {
     invariant is_unbroken(standings, first, last) and last < day <= standings.size
     invariant every between in last + 1..day { standings[between] is :excused }
     invariant length == met_days(standings, first, last)
-    invariant length == met_days(standings, first, day - 1)
 
     if standings[day] is :met {
       last = day
