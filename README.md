@@ -16,17 +16,22 @@ Open the picture in a browser, and point at a cell to see its date and total.
 | Ring | A total of zero |
 | Gold diamond | A record at the time: above zero, and above every earlier day |
 | Gold star | The best day |
-| Red outline | The longest streak of days above zero, or the earliest if several tie |
-| Red thread | Another streak of 5 days or more |
+| Gray dot in a corner | An excused day off. Its tooltip ends in `(day off)` |
+| Red outline | The longest streak, or the earliest if several tie |
+| Red thread | Another streak of 5 met days or more |
 
 | Option | Meaning | Default |
 |-|-|-|
 | `EVENTS` | The events, as CSV | standard input |
 | `--clocks PATH` | The table of clock changes, as CSV | each timestamp's own clock |
 | `--day-start HOUR` | 0 to 23. With 4, an event at 03:59 counts toward the date before | 0 |
+| `--goal AMOUNT` | The least total that meets a day. It's above zero, and written as in the events | any total above zero |
+| `--off LIST` | The weekdays off, from `mon,tue,wed,thu,fri,sat,sun`, in any order, but not all seven | none |
+| `--holidays PATH` | More days off, as CSV | none |
 | `--classes N` | 1 to 9 colors. There are fewer if there are fewer distinct totals | 5 |
 | `--week-start NAME` | `monday` or `sunday` | `monday` |
 | `--title TEXT` | The heading | A Year of Days |
+| `--summary` | Print a summary in place of the picture | |
 | `-o`, `--out PATH` | Where to save the picture. It can't be an input | standard output |
 
 A long title shrinks to stay on one line. A very long one, or one of very wide letters, may not fit.
@@ -37,10 +42,50 @@ are read, and left as it was. So is one that can't be read, which counts as a pi
 written. Terminals, pipes, /dev/null and /dev/stdout are simply written to.
 
 It exits with 1 for a mistake in an input, 2 for a wrong option, a refused `--out` or an input that
-can't be read, and 3 if the picture can't be written.
+can't be read, and 3 if the picture or the summary can't be written.
+
+## Goals, days off and streaks
+Every date is one of these:
+- **met**: its total is at least the goal, or above zero if there's no goal. A day off can be met.
+- **excused**: a day off that isn't met, whatever its total, or with no data.
+- **missed**: any other.
+
+A streak begins and ends on a met day, holds no missed day, and runs as far as it can. Its length is
+its count of met days, while its outline or thread also runs through the excused days between them.
+The legend gives the goal. Goals and days off change no total, color or record.
+
+## The summary
+Say that a shop closes at weekends and aims for 500 a day, and that sales.csv is this:
+
+    time,amount
+    2024-02-27,500
+    2024-02-28,600.5
+    2024-02-29,650
+    2024-03-01,900
+    2024-03-02,20
+    2024-03-04T09:00,300
+    2024-03-04T15:00,400
+    2024-03-05,300
+
+Then `tmp/main sales.csv --goal 500 --off sat,sun --summary -o shop.svg` saves the picture, and prints:
+
+    Days: 2024-02-27 to 2024-03-05
+    Longest streak: 5 days, 2024-02-27 to 2024-03-04
+    Current streak: none
+    Best day: 900 on 2024-03-01
+    2024-02: total 1,750.5, met 3, missed 0, excused 0
+    2024-03: total 1,920, met 2, missed 1, excused 2
+    2024: total 3,670.5, met 5, missed 1, excused 2
+
+Without `--out` there's just the text. With it, the text is only printed once the picture is saved.
+
+`Days` gives the first and last days with data, and only the dates in that span are counted. Each
+month that it touches has a line, and each year's line follows its last month's. One with no data says
+`no data` in place of a total. Totals are exact, even beyond a day's limit. The current streak is the
+one that no missed day follows within the span. Either streak, or the best day, may be `none`.
 
 ## The inputs
-Both files have a header, and their rows may be in any order. In the events, a time is in ISO 8601:
+Each file has a header, and their rows may be in any order. In the events, a time is in ISO 8601:
 
     time,amount
     2024-03-30T23:30Z,5.2
@@ -65,9 +110,17 @@ event that needs the table and is before its first row is refused.
     2023-10-29T01:00Z,+01:00
     2024-03-31T01:00Z,+02:00
 
+Each row of the holidays is a range of bare dates, with both ends included, and a blank `to` means one
+day. Rows may overlap or lie outside the calendar, and there may be none. The clocks and the starting
+hour never move these dates. A bad date, or a `to` before its `from`, is a mistake in the input.
+
+    from,to,name
+    2024-12-24,2024-12-31,Closed for Christmas
+    2025-01-01,,New Year
+
 ## What's proved
-These are about the calendar that the program works out. They start from times and amounts that have
-been read, and stop before anything is turned into pixels or text.
+These are about the calendar that the program works out. They start from times, amounts and days off
+that have been read, and stop before anything is turned into pixels or text.
 - Every date of a year has exactly one cell, in its weekday's row, and no two share a place. The top
   row is the weekday that was asked for.
 - A cell's color depends only on its total, and a larger total is no lighter in red, green or blue.
@@ -82,29 +135,40 @@ been read, and stop before anything is turned into pixels or text.
   highest total and count of days are true.
 - No other way of dealing the days into that many classes has less spread. There are as many classes
   as were asked for, unless every distinct total already has its own.
-- The longest streak is unbroken, none is longer, and none that's as long is earlier. The other
-  streaks are all those of 5 days or more, at their full length.
+- Each day is met, excused or missed just as its total, the goal, the weekdays off and the holidays say.
+- Each streak begins and ends on a met day, holds no missed day and runs as far as it can, and its
+  length is its count of met days. None is longer than the longest, and none that's as long is earlier.
+  The other streaks are all those of 5 met days or more.
+- Giving more days off never shortens the longest streak.
+- The goal and the days off change no total, color class or record.
 - Splitting streaks at New Year loses no day and adds none.
 - An outline from one date of a year to another follows the lines of the grid, and encloses those
   dates' cells and no others, whichever day the week starts on.
 - The cells that are marked as records are exactly those above zero that beat every earlier day. The
   best day is the first to reach the highest total, if that's above zero.
+- The summary's span runs from the first day with data to the last, and its current streak is the one
+  that no missed day follows in that span, if there is one.
+- The summary's months are the calendar's, cut to the span, and each date of the span is in exactly
+  one. A month's or a year's total and counts are exactly those of its days in the picture's calendar,
+  and a year's are the sums of its months'.
 
 The proof of least spread is in src/spread.stet and src/least_spread.stet, and none of it runs.
 
-One thing is proved about files: the only write is the picture's save, and a path is only saved to if
+Two things are proved about files. The only write is the picture's save, and a path is only saved to if
 it passed the check on `--out` after the inputs were read. That the check judges a file rightly is
-only tested.
+only tested. And with `--out`, the summary is only printed after that save has succeeded.
 
 ## What's only tested
-- Reading the CSV files and the command line, and saving the picture whole or not at all.
+- Reading the CSV files and the command line, including which weekday each name stands for.
+- Saving the picture whole or not at all.
 - Refusing to save over an input or a file that isn't a picture, and the exit codes.
 - Finding the lines of a span's earliest and latest days, and wording its message.
 - Handing each row to the clock and the totals, and the options to the calendar.
+- Writing the summary as text. The tests compare it with one that's worked out from the picture.
 - All of the drawing, including which dates it asks to have outlined. The tests read the SVG back, and
   compare these with simple models:
   - each cell's date, place, total and color, and the spread of the colors that are drawn
-  - the days that each outline encloses, and that each thread, ring, diamond and star is on
+  - the days that each outline encloses, and that each thread, ring, dot, diamond and star is on
   - where each year's band is, and the names of the years, months and weekdays
   - the legend's colors, ranges, counts and dates
 
