@@ -1,25 +1,30 @@
 # Notes
 
 ## Open questions about the spec
-None.
+- Should `--since` also find the longest streak and the records among just the years that are drawn?
+  Its ticket doesn't name them, and rules 6 and 10 speak of every day, so they go by all the events.
+  If the longest streak or the best day is in a year that's left out, no outline or star is drawn.
 
 ## Rules that must always hold
-1. Every date has exactly one cell, under the right weekday, including leap days.
+1. Every date of a year that's drawn has exactly one cell, under the right weekday, including leap days.
 2. Equal totals always share a color, and a larger total is never lighter.
 3. A day with no data looks different from a day with zero.
 4. Each event counts once, exactly, toward the day that my own clock says it belongs to.
-5. No other grouping into that many classes has less spread.
+5. No other grouping of the days that are drawn into that many classes has less spread.
 6. The outlined streak is really the longest, and a marked record really beat every day before it.
 7. The picture is never saved over an input that's named, or redirected to standard input.
 8. A file that holds something other than a picture is never replaced.
-9. Events are refused for their span just when they'd need more than 100 bands, in whatever order the
-   rows come.
+9. Events are refused for their span just when drawing them all would need more than 100 bands, in
+   whatever order the rows come, and whatever `--since` leaves out.
 10. No streak holds a missed day, none is longer than the outlined one, and giving more days off never
     shortens the longest.
 11. The summary agrees with the picture: every date in the span is counted exactly once among the
     months, and a year is the sum of its months.
 12. Goals and days off change no total, color or record. Without `--goal`, `--off` and `--holidays`,
     the picture has no trace of them, even in its style sheet.
+13. Every day that's drawn has the same total as without `--since`.
+14. Without `--since`, or with a year no later than the first band's, the picture and the summary are
+    byte for byte the same as if there were no such option.
 
 ## Other rules
 - Column names ignore case and spaces around them. Other columns and blank rows are ignored.
@@ -28,7 +33,10 @@ None.
 - A leap second belongs to the minute that it ends, and 24:00 is the next date's 00:00.
 - Instants are compared to the nanosecond, and two rows of the clock table can't have the same one.
 - Zero is classed and colored like any other total. Days with no data are in no class.
-- One set of classes covers all the years, and streaks and records carry on from year to year.
+- One set of classes covers all the years that are drawn. Streaks and records carry on from year to
+  year, including from those that `--since` leaves out.
+- With `--since`, the legend has no key for zero, an excused day, an earlier record or a thread unless
+  one is drawn. It still gives the best day and the longest streak, as the summary does.
 - Years are drawn whole, oldest first, including any in between that have no events.
 - The first day above zero is a record, and a single day can be the longest streak.
 - A day is met if its total is at least the goal, or above zero if there's no goal. A day off that
@@ -42,7 +50,7 @@ None.
 - A holiday's dates can be written in any way that an event's bare date can, such as 20241224. A time
   is refused, even midnight. A file with no holidays still needs its header.
 - Days off are marked throughout the years that are drawn, even before the first day with data or
-  after the last. The summary counts only the dates from the one to the other.
+  after the last. The summary counts only the dates in its span.
 - The limit of 100 years applies to `--summary` too, though it may draw nothing.
 - The summary writes a year with four digits, as in a date. If it can't be printed, the exit code is
   3, and a picture that was saved stays.
