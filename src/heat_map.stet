@@ -12,8 +12,10 @@ import ./totals { Amount, Series }
 // A streak this long is marked even if it isn't the longest. Shorter ones would only be clutter.
 pub const notable_streak_days = 5
 
+// The series has every year, even those that aren't shown, since streaks and records reach back.
 pub type HeatMap {
   pub readonly series: Series,
+  pub readonly first_shown_year: time.Year,
   pub readonly week_start: WeekStart,
   pub readonly plan: Plan,
   pub readonly classes: Classes,
@@ -22,10 +24,12 @@ pub type HeatMap {
   pub readonly other_streaks: List<Streak>,
   pub readonly is_record: List<Bool>,  // for each day of the series
   pub readonly best_day: Int?,         // the last to set a record
-} where is_record.size == series.totals.size
-  // The classes were made from every day that has data, each counted once.
-  claim describe(@classes, @series.totals.filter_map(total => total))
-  claim have_least_spread(@classes, @series.totals.filter_map(total => total), @classes.size)
+}
+  where is_record.size == series.totals.size
+    and series.first_year <= first_shown_year <= series.last_year
+  // The classes were made from every day that's shown and has data, each counted once.
+  claim describe(@classes, @series.amounts_since(@first_shown_year))
+  claim have_least_spread(@classes, @series.amounts_since(@first_shown_year), @classes.size)
 
   claim @plan.gives(@series, @standings)
   claim streaks.is_longest(@standings, @longest_streak)
@@ -44,19 +48,23 @@ pub type HeatMap {
       and (some(day) == @best_day) == records.is_best(@series.totals, day)
   }
 
-// At least one day has to have data.
+// Shows the years from `since` on, in which at least one day has to have data.
 pub fn HeatMap.new(
   take series: Series,
   week_start: WeekStart,
   class_count: ClassCount,
   take plan: Plan,
+  since: time.Year = 0,
 ) -> HeatMap {
+  require since <= series.last_year
+  claim result.first_shown_year == max(since, series.first_year)
   claim result.series == series and result.week_start == week_start and result.plan == plan
   claim result.classes.size <= class_count
   claim result.classes.size == class_count
     or every class in result.classes { class.low == class.high }
 
-  classes = natural_classes(series.totals.filter_map(total => total), class_count)
+  first_shown_year = max(since, series.first_year)
+  classes = natural_classes(series.amounts_since(first_shown_year), class_count)
   standings = plan.judge(series)
   longest_streak = streaks.longest(standings)
   other_streaks = streaks.find_all(standings)
@@ -71,6 +79,7 @@ pub fn HeatMap.new(
 
   HeatMap {
     series,
+    first_shown_year,
     week_start,
     plan,
     classes,
@@ -137,7 +146,7 @@ pub data Cell {
 }
 
 pub fn HeatMap.cells_of(self, year: time.Year) -> List<Cell> {
-  require @series.first_year <= year <= @series.last_year
+  require @first_shown_year <= year <= @series.last_year
 
   // Every date of the year has a cell, and no two cells have the same date or the same place.
   claim every date: Date {

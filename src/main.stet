@@ -21,6 +21,7 @@ data Options {
   goal: Goal?,  // the least total that counts toward a streak
   off: WeekdaysOff?,  // the weekdays that don't break a streak, such as sat,sun
   holidays: cli.File?,  // CSV of more days off, with the columns from and to
+  since: time.Year?,  // leave out the years before this one
   classes: ClassCount = 5,  // how many colors to use
   week_start: WeekStart = :monday,  // the weekday in the top row
   title: Text = "A Year of Days",  // the picture's heading
@@ -33,6 +34,7 @@ Options is cli.Cli {
   day_start as "--day-start HOUR",
   goal as "--goal AMOUNT",
   off as "--off LIST",
+  since as "--since YEAR",
   week_start as "--week-start",
   out as "-o --out"
 }
@@ -99,7 +101,12 @@ fn read_map(options: Options) -> HeatMap {
 
   events = io.reader_or_stdin(options.events?.path()).read_all()
   series = input.read_events(events, days) catch problem { fail bad_input(options.events, problem) }
-  HeatMap(series, options.week_start, options.classes, plan)
+  since = options.since else series.first_year
+  if since > series.last_year {
+    fail bad_input(options.events, BadInput { message: "there are no events in {since} or later" })
+  }
+
+  HeatMap(series, options.week_start, options.classes, plan, since)
 }
 
 fn print_summary(map: HeatMap) {

@@ -632,3 +632,78 @@ test "a summary may have no streak or best day, and totals beyond a day's limit"
     """
   with_tool(() => expect_summary("", input, expected))
 }
+
+const growing_sales = """
+  time,amount
+  2021-04-06,20
+  2021-04-07,35
+  2022-09-12,60
+  2024-12-27,500
+  2024-12-30,520
+  2024-12-31,900
+  2025-01-02,950
+  2025-01-03,510
+  """
+
+fn band_names(drawing: Str) -> List<Text> {
+  reader.read(drawing).all_of("year").flat_map(band => band.all_of("year-name")).map(x => x.text)
+}
+
+test "--since leaves out the earlier bands, keeps an empty one, and adds none" with scenarios {
+  (since, expected) = each(
+    (2019, "2021 2022 2023 2024 2025"),
+    (2022, "2022 2023 2024 2025"),
+    (2023, "2023 2024 2025"),
+    (2025, "2025"),
+  )
+  with_tool(() => {
+    expect band_names(run_command("--since {since}", input: growing_sales).stdout).join(" ")
+      == expected
+  })
+}
+
+test "a year no later than the first band's changes nothing" with scenarios {
+  options = each("", "--summary", "--goal 30 --off sat,sun --week-start sunday")
+  with_tool(() => {
+    whole = run_command(options, input: growing_sales)
+    expect whole.exit_code == 0
+    expect run_command("{options} --since {each(0, 2020, 2021)}", input: growing_sales) == whole
+  })
+}
+
+test "--since takes a whole number from 0 to 9999, and nothing else" with scenarios {
+  with_tool(() => {
+    ended = run_command("events --since {each("-1", "10000", "2024-03-01", "2024.0", "x", "''")}")
+    expect ended.exit_code == 2 and ended.stdout == "" and ended.stderr.contains("--since")
+    expect band_names(
+      run_command("--since 9999", input: "time,amount\n9998-01-01,1\n9999-12-31,0").stdout
+    ) == ["9999"]
+  })
+}
+
+test "with no events in that year or later, nothing is printed or saved" with scenarios {
+  with_tool(() => {
+    input = "time,amount\n2025-06-01,3\n2026-01-01T03:59,4\n"
+    expect run_command("--since 2026 --day-start 4", input: input)
+      == refused(1, "standard input: there are no events in 2026 or later")
+    expect band_names(run_command("--since 2026 --day-start 3", input: input).stdout) == ["2026"]
+
+    expect run_command("events --since 2025 --summary -o map.svg")
+      == refused(1, "events: there are no events in 2025 or later")
+    expect scenarios.read_file("map.svg") is none
+  })
+}
+
+test "the rows of a year that's left out are still checked, and count toward the 100 years"
+    with scenarios {
+  with_tool(() => {
+    options = "--since {each(2024, 2025)} --summary"
+    ended = run_command(options, input: "time,amount\n2024-03-01,5\n2019-07-01,lots\n")
+    expect ended.exit_code == 1 and ended.stdout == ""
+    expect ended.stderr.starts_with("days: standard input, line 3: expected an amount")
+    expect run_command(options, input: "time,amount\n2024-03-01,5\n0224-03-02,1\n")
+      == too_wide("standard input", "from 0224-03-02 (line 3) to 2024-03-01 (line 2)")
+    expect run_command(options, input: "time,amount\n")
+      == refused(1, "standard input: there are no events")
+  })
+}

@@ -250,7 +250,7 @@ pub fn draw(map: HeatMap, title: Str) -> Text {
   marks = draw_keys(mark_keys(map), edit top)
   top += legend_line_height / 2
   var bands = List<Html>()
-  for year in map.series.first_year..=map.series.last_year {
+  for year in map.first_shown_year..=map.series.last_year {
     bands.push(draw_year(map, year, top))
     top += band_height
   }

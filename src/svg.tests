@@ -15,10 +15,11 @@ fn drawn(
   week_start: WeekStart,
   class_count: ClassCount = 5,
   plan: Plan = Plan {},
+  since: time.Year = 0,
 ) -> Picture {
   rows = events.map(((day, amount)) => "{day},{amount}\n").join("")
   series = input.read_events("time,amount\n{rows}", LocalDays {})
-  picture.read(draw(HeatMap(series, week_start, class_count, plan), "Test"))
+  picture.read(draw(HeatMap(series, week_start, class_count, plan, since), "Test"))
 }
 
 const text_height = 11
@@ -306,11 +307,13 @@ fn least_spread(in_order: [Int], classes: Int) -> i128 {
   least
 }
 
-// Gives each total to that many days, on both sides of New Year, and checks their colors.
-fn expect_right_colors(tallies: [(Total, Repeats)], class_count: ClassCount) {
+// Gives each total to that many days, on both sides of New Year, and checks their colors. The
+// hidden totals go at the end of a year that's left out.
+fn expect_right_colors(tallies: [(Total, Repeats)], class_count: ClassCount, hidden: [Total] = []) {
   totals = tallies.flat_map(((total, repeats)) => List.filled(repeats, Int(total)))
   events = List.filled_by(totals.size, i => (plus(date(2023, 12, 25), 2 * i), totals[i]))
-  page = drawn(events, :monday, class_count)
+  earlier = List.filled_by(hidden.size, i => (plus(date(2022, 12, 31), -i), Int(hidden[i])))
+  page = drawn(earlier + events, :monday, class_count, since: 2023)
 
   var fills = Map<Date, Text>(), by_fill = Map<Text, List<Int>>()
   for band in page.all_of("year") {
@@ -352,6 +355,16 @@ test "the colors that are drawn have the least spread, and the legend gives each
   class_count: ClassCount,
 ) {
   expect_right_colors(tallies, class_count)
+}
+
+type HiddenTotals = List<Total> where it.size <= 8
+
+test "the years that are left out have no part in the colors, or in their ranges and counts" (
+  tallies: Tallies,
+  class_count: ClassCount,
+  hidden: HiddenTotals,
+) {
+  expect_right_colors(tallies, class_count, hidden)
 }
 
 test "every day pulls on the drawn classes, whether its total is repeated, zero or negative" {

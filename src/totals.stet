@@ -57,6 +57,13 @@ pub fn Series.date_at(self, index: Int) -> Date {
   Date.from_day_number(new_years_day(@first_year).day_number() + index)
 }
 
+// The totals of the days that have data, in this year and later ones.
+pub fn Series.amounts_since(self, year: time.Year) -> List<Amount> {
+  require @first_year <= year <= @last_year
+
+  @totals[@index_of(new_years_day(year))..].filter_map(total => total)
+}
+
 // The earliest and the latest day that have events.
 pub data TooManyYears { first: DayNumber, last: DayNumber }
 
