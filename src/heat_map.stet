@@ -91,6 +91,9 @@ pub fn HeatMap.new(
   }
 }
 
+// The position in the series of the first band's January 1.
+pub fn HeatMap.first_shown_day(self) -> Size { @series.index_of(new_years_day(@first_shown_year)) }
+
 spec fn is_between(date: Date, first: Date, last: Date) -> Bool {
   first.day_number() <= date.day_number() <= last.day_number()
 }

@@ -707,3 +707,26 @@ test "the rows of a year that's left out are still checked, and count toward the
       == refused(1, "standard input: there are no events")
   })
 }
+
+test "a day isn't a record just because a better one is left out" with scenarios {
+  input = "time,amount\n2022-05-01,90\n{daily("2022-06-01", 3)}2024-01-01,5\n2024-01-02,8"
+  with_tool(() => {
+    picture = run_command("--since 2024", input: input).stdout
+    expect paths(picture, each("record", "best", "longest")).is_empty()
+    expect reader.read(picture).labels() == [
+      "5 (1 day)",
+      "8 (1 day)",
+      "No data",
+      "Best day: 90 on 2022-05-01",
+      "Longest streak: 3 days, 2022-06-01 to 2022-06-03",
+    ]
+  })
+}
+
+test "a holiday in a year that's left out leaves no trace" with scenarios {
+  with_tool(() => {
+    scenarios.write_file("h.csv", "from,to\n2022-12-31,\n")
+    expect run_command("--since 2023 --holidays h.csv", input: growing_sales)
+      == run_command("--since 2023", input: growing_sales)
+  })
+}

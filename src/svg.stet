@@ -178,18 +178,23 @@ fn color_keys(map: HeatMap) -> List<Key> {
   keys
 }
 
+fn shows_excused_day(map: HeatMap) -> Bool { map.standings[map.first_shown_day()..].has(:excused) }
+
+// A mark is only explained if it's drawn. The best day and the longest streak are given with their
+// dates even if they're in a year that's left out.
 fn mark_keys(map: HeatMap) -> List<Key> {
+  first = map.first_shown_day()
   var keys: List<Key> = [Key { symbol: swatch(map, none), label: "No data" }]
-  if map.series.totals.has(some(0)) {
+  if map.series.totals[first..].has(some(0)) {
     keys.push(Key { symbol: "{swatch(map, some(0))}{zero_ring(origin)}", label: "Zero" })
   }
 
-  if map.standings.has(:excused) {
+  if shows_excused_day(map) {
     keys.push(Key { symbol: "{swatch(map, none)}{excused_dot(origin)}", label: "Excused day off" })
   }
 
   if map.best_day is some(day) {
-    if map.is_record[..day].has(true) {
+    if first < day and map.is_record[first..day].has(true) {
       keys.push(Key { symbol: diamond(origin), label: "Record at the time" })
     }
 
@@ -200,7 +205,7 @@ fn mark_keys(map: HeatMap) -> List<Key> {
     keys.push(Key { symbol: "", label: "Goal: {show(goal)} a day" })
   }
 
-  if not map.other_streaks.is_empty() {
+  if map.other_streaks.any(streak => streak.last >= first) {
     keys.push(Key {
       symbol: "<path class='streak' d='M0 -11V11'/>{swatch(map, map.classes[0].high)}",
       label: "Streak of {heat_map.notable_streak_days} days or more",
@@ -256,7 +261,7 @@ pub fn draw(map: HeatMap, title: Str) -> Text {
   }
 
   height = top + margin - 14
-  styles: Html = if map.standings.has(:excused) { "{style}\n{excused_style}" } else { style }
+  styles: Html = if shows_excused_day(map) { "{style}\n{excused_style}" } else { style }
   picture: Html = """
     <svg xmlns="http://www.w3.org/2000/svg" width="{width}" height="{height}" viewBox="0 0 {width} {height}">
     <title>{title}</title>

@@ -138,14 +138,21 @@ fn filled_in(run: [Date]) -> List<Date> {
   if run.is_empty() { [] } else { run[0].through(run[run.size - 1]) }
 }
 
+fn shown(dates: [Date], since: time.Year) -> List<Date> { dates.filter(day => day.year >= since) }
+
 fn is_off(plan: Plan, day: Date) -> Bool {
   plan.weekdays_off.days.has(Weekday.all[day.weekday() - 1])
     or plan.holidays.any(holiday => holiday.from <= day and day <= holiday.to)
 }
 
 // The model reads the rules straight off the events, which are in order and have one date each.
-// A run lists its met days.
-fn expect_right_marks(events: [(Date, Int)], week_start: WeekStart, plan: Plan = Plan {}) {
+// A run lists its met days. Runs and records go by all the events, whichever years are shown.
+fn expect_right_marks(
+  events: [(Date, Int)],
+  week_start: WeekStart,
+  plan: Plan = Plan {},
+  since: time.Year = 0,
+) {
   var runs = List<List<Date>>(), records = List<(Date, Int)>()
   for index, (day, amount) in events {
     if amount <= 0 { continue }
@@ -161,18 +168,20 @@ fn expect_right_marks(events: [(Date, Int)], week_start: WeekStart, plan: Plan =
   longest = runs.first_where(run => runs.all(other => other.size <= run.size)) else []
   others = runs.filter(run => run.size >= 5 and run != longest)
   best = records.pop()
-  zeros = events.filter(event => event.1 == 0).map(event => event.0)
+  zeros = shown(events.filter(event => event.1 == 0).map(event => event.0), since)
+  threads = others.flat_map(run => split_by_year(shown(filled_in(run), since)))
+  diamonds = shown(records.map(record => record.0), since)
 
-  page = drawn(events, week_start, plan: plan)
-  expect streaks_marked(page, "longest") == split_by_year(filled_in(longest))
-  expect streaks_marked(page, "streak") == others.flat_map(run => split_by_year(filled_in(run)))
-  expect dates_marked(page, "record") == records.map(record => record.0)
-  expect dates_marked(page, "best") == if best is some((day, _)) { [day] } else { [] }
+  page = drawn(events, week_start, plan: plan, since: since)
+  expect streaks_marked(page, "longest") == split_by_year(shown(filled_in(longest), since))
+  expect streaks_marked(page, "streak") == threads
+  expect dates_marked(page, "record") == diamonds
+  expect dates_marked(page, "best") == if best is some((day, _)) { shown([day], since) } else { [] }
   expect dates_marked(page, "zero") == zeros
 
   met = runs.flat_map(run => run)
   calendar = date(events[0].0.year, 1, 1).through(date(events[events.size - 1].0.year, 12, 31))
-  excused = calendar.filter(day => is_off(plan, day) and not met.has(day))
+  excused = shown(calendar, since).filter(day => is_off(plan, day) and not met.has(day))
   bands = page.all_of("year")
   expect bands.flat_map(band => band.all_of("excused").map(dot => band.date_around(dot))) == excused
   expect bands
@@ -184,10 +193,10 @@ fn expect_right_marks(events: [(Date, Int)], week_start: WeekStart, plan: Plan =
   var labels: List<Text> = ["No data"]
   if not zeros.is_empty() { labels.push("Zero") }
   if not excused.is_empty() { labels.push("Excused day off") }
-  if not records.is_empty() { labels.push("Record at the time") }
+  if not diamonds.is_empty() { labels.push("Record at the time") }
   if best is some((day, amount)) { labels.push("Best day: {amount} on {day}") }
   if plan.goal is some(goal) { labels.push("Goal: {goal.to_int(:down)} a day") }
-  if not others.is_empty() { labels.push("Streak of 5 days or more") }
+  if not threads.is_empty() { labels.push("Streak of 5 days or more") }
   if longest.first() is some(first) {
     days = if longest.size == 1 { "1 day" } else { "{longest.size} days" }
     labels.push("Longest streak: {days}, {first} to {longest[longest.size - 1]}")
@@ -279,6 +288,33 @@ test "a streak runs through a weekend at New Year, and only its met days earn it
     + repeated(date(2023, 7, 3), each(1, 6), 2)
   plan = Plan { weekdays_off: WeekdaysOff { days: [:sat, :sun] } }
   expect_right_marks(events, each(WeekStart.all), plan)
+}
+
+test "with the first year left out, the marks still go by all the events" (
+  start: (StartYear, DecemberDay),
+  spells: Spells,
+  goal: SmallGoal?,
+  off: SomeWeekdays,
+  week_start: WeekStart,
+) {
+  year = start.0
+  events = events_from(date(year, 12, start.1), spells) + [(date(year + 1, 6, 1), -1)]
+  plan = Plan {
+    goal: goal.map(least => goals.Goal(least)),
+    weekdays_off: WeekdaysOff { days: off },
+  }
+
+  expect_right_marks(events, week_start, plan, since: year + 1)
+}
+
+test "a streak, a record, a zero or a holiday may end just before the first band, or just in it" {
+  // The streak is the longest or else a thread, and its last day is the best or an earlier record.
+  last = plus(date(2022, 12, 31), each(0..3))
+  events = repeated(plus(last, -5), 5, 1)
+    + [(last, each(0, 2))]
+    + repeated(date(2023, 7, 1), each(1, 7), each(1, 3))
+  plan = Plan { holidays: [Holiday { from: last, to: last }] }
+  expect_right_marks(events, :monday, plan, since: 2023)
 }
 
 type Total = Int where -9 <= it <= 20
