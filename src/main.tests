@@ -730,3 +730,98 @@ test "a holiday in a year that's left out leaves no trace" with scenarios {
       == run_command("--since 2023", input: growing_sales)
   })
 }
+
+test "the summary begins at the first day with data in that year" with scenarios {
+  input = """
+    time,amount
+    2022-05-10,3
+    2023-11-20,4
+    2024-02-28,10
+    2024-02-29,12.5
+    2023-06-01,2
+    2024-03-01,11
+    2024-03-04,7
+    """
+  expected = """
+    Days: 2024-02-28 to 2024-03-04
+    Longest streak: 3 days, 2024-02-28 to 2024-03-01
+    Current streak: 1 day, 2024-03-04 to 2024-03-04
+    Best day: 12.5 on 2024-02-29
+    2024-02: total 22.5, met 2, missed 0, excused 0
+    2024-03: total 18, met 2, missed 2, excused 0
+    2024: total 40.5, met 4, missed 2, excused 0
+    """
+  with_tool(() => expect_summary("--since 2024", input, expected))
+}
+
+test "an empty first band is drawn, but has no lines in the summary" with scenarios {
+  expected = """
+    Days: 2024-12-27 to 2025-01-03
+    Longest streak: 4 days, 2024-12-30 to 2025-01-03
+    Current streak: 4 days, 2024-12-30 to 2025-01-03
+    Best day: 950 on 2025-01-02
+    2024-12: total 1,920, met 2, missed 1, excused 2
+    2024: total 1,920, met 2, missed 1, excused 2
+    2025-01: total 1,460, met 2, missed 0, excused 1
+    2025: total 1,460, met 2, missed 0, excused 1
+    """
+  files = [("sales.csv", growing_sales), ("h.csv", "from,to\n2025-01-01,\n")]
+  scenarios.run(main, autostart: false, files: files.map(y => (y.0, y.1.bytes)), () => {
+    options = "--since 2023 --classes 2 --goal 505 --off sat,sun --holidays h.csv -o recent.svg"
+    expect_summary("sales.csv {options}", "", expected)
+    picture = scenarios.read_file("recent.svg") else panic("it was saved")
+    expect band_names(picture) == ["2023", "2024", "2025"]
+    expect reader.read(picture).labels().first_items(3)
+      == ["500 to 520 (3 days)", "900 to 950 (2 days)", "No data"]
+  })
+}
+
+test "an event's year goes by the clocks and the starting hour" with scenarios {
+  input = """
+    time,amount
+    2023-12-31T18:59Z,-1
+    2023-12-31T19:00Z,5
+    2024-01-01T03:30,-2
+    2024-01-01,1
+    2024-01-03T02:00,8
+    """
+  expected = """
+    Days: 2024-01-01 to 2024-01-02
+    Longest streak: 2 days, 2024-01-01 to 2024-01-02
+    Current streak: 2 days, 2024-01-01 to 2024-01-02
+    Best day: 8 on 2024-01-02
+    2024-01: total 14, met 2, missed 0, excused 0
+    2024: total 14, met 2, missed 0, excused 0
+    """
+  with_tool(() => {
+    scenarios.write_file("tokyo.csv", "from,offset\n2000-01-01T00:00Z,+09:00\n")
+    expect_summary("--since 2024 --clocks tokyo.csv --day-start 4", input, expected)
+  })
+}
+
+test "a year long before the events adds nothing to the summary" with scenarios {
+  input = "time,amount\n2023-12-30,2\n2023-12-31,0\n2024-01-01,6\n"
+  expected = """
+    Days: 2023-12-30 to 2024-01-01
+    Longest streak: 1 day, 2023-12-30 to 2023-12-30
+    Current streak: 1 day, 2024-01-01 to 2024-01-01
+    Best day: 6 on 2024-01-01
+    2023-12: total 2, met 1, missed 1, excused 0
+    2023: total 2, met 1, missed 1, excused 0
+    2024-01: total 6, met 1, missed 0, excused 0
+    2024: total 6, met 1, missed 0, excused 0
+    """
+  with_tool(() => expect_summary("--since 1900", input, expected))
+}
+
+test "a streak that began in a year that's left out keeps its whole length" with scenarios {
+  expected = """
+    Days: 2024-01-01 to 2024-01-02
+    Longest streak: 6 days, 2023-12-28 to 2024-01-02
+    Current streak: 6 days, 2023-12-28 to 2024-01-02
+    Best day: 1 on 2023-12-28
+    2024-01: total 2, met 2, missed 0, excused 0
+    2024: total 2, met 2, missed 0, excused 0
+    """
+  with_tool(() => expect_summary("--since 2024", "time,amount\n{daily("2023-12-28", 6)}", expected))
+}

@@ -5,20 +5,24 @@ import ./streaks { Streak }
 import ./totals { show_units }
 import ./wording { best_day_text, streak_text }
 
-// It covers the days from the first that has data to the last.
+// It covers the days from the first that's shown and has data to the last.
 data Summary { first: Size, last: Size, current_streak: Streak?, years: List<periods.Year> }
 
 fn summarize(map: HeatMap) -> Summary {
   claim map.series.totals[result.first] is not none and map.series.totals[result.last] is not none
   claim every day, total in map.series.totals {
-    total is none or result.first <= day <= result.last
+    if total is not none {
+      (result.first <= day <= result.last) == (map.series.date_at(day).year >= map.first_shown_year)
+    }
   }
 
   claim streaks.is_current(map.standings, result.last, result.current_streak)
   claim periods.account_for(result.years, map, result.first, result.last)
 
-  first = map.series.totals.find_where(total => total is not none) else panic("a day has data")
-  last = map.series.totals.find_last_where(total => total is not none) else panic("a day has data")
+  start = map.first_shown_day()
+  shown = map.series.totals[start..]
+  first = start + (shown.find_where(total => total is not none) else panic("a day has data"))
+  last = start + (shown.find_last_where(total => total is not none) else panic("a day has data"))
   Summary {
     first,
     last,

@@ -5,8 +5,8 @@ import ./input
 import ./picture
 import ./svg
 
-fn map_of(rows: Str, plan: Plan = Plan {}) -> HeatMap {
-  HeatMap(input.read_events("time,amount\n{rows}", LocalDays {}), :monday, 5, plan)
+fn map_of(rows: Str, plan: Plan = Plan {}, since: time.Year = 0) -> HeatMap {
+  HeatMap(input.read_events("time,amount\n{rows}", LocalDays {}), :monday, 5, plan, since)
 }
 
 fn plus(day: Date, days: Int) -> Date { day.plus_days(days) else panic("that's a date") }
@@ -122,4 +122,29 @@ test "the summary says what the picture shows" (
 
   map = map_of(rows, plan)
   expect write(map) == "{summary_from_picture(svg.draw(map, "Test"), goal else 1).join("\n")}\n"
+}
+
+test "with the first year left out, the span is the picture's, and the streaks and best day stay" (
+  start: (StartYear, DaysLater),
+  sales: Sales,
+  goal: SmallGoal?,
+  off: SomeWeekdays,
+) {
+  var day = plus(Date { year: start.0, month: 12, day: 1 }, start.1), rows = "{start.0}-11-30,2\n"
+  for (gap, amount) in sales {
+    day = plus(day, gap.days)
+    rows.add("{day},{amount}\n")
+  }
+
+  if day.year == start.0 { rows.add("{start.0 + 1}-01-01,0\n") }
+
+  plan = Plan { goal: goal.map(least => Goal(least)), weekdays_off: WeekdaysOff { days: off } }
+  map = map_of(rows, plan, since: start.0 + 1)
+  var expected = summary_from_picture(svg.draw(map, "Test"), goal else 1)
+
+  // The picture can't tell how far back the current streak goes.
+  whole = write(map_of(rows, plan))
+  expected[2] = whole.lines()[2]
+  expect write(map) == "{expected.join("\n")}\n"
+  expect write(map).lines()[1..4] == whole.lines()[1..4]
 }
