@@ -44,3 +44,15 @@ cells goals.svg | cmp - plain-cells
 awk '{ month = substr($1, 1, 7); cents[month] += $2; met[month] += $2 >= 15000000 }
   END { for (month in cents) printf "%s %.0f %d\n", month, cents[month], met[month] }' expected | sort > months
 grep '^....-..:' summary | tr -d ,: | awk '{ printf "%s %.0f %d\n", $1, $3 * 100, $5 }' | cmp - months
+
+# With all but three years left out, their days keep their totals, and have all nine colors.
+"$PROGRAM" events.csv --classes 9 --goal 150000 --off sat,sun --holidays holidays.csv \
+  --since 2047 --summary --out recent.svg > recent-summary
+
+tips() { sed -n 's/^<rect class="day.*<title>\(.*\)<\/title>.*/\1/p' "$1"; }
+tips recent.svg > recent-tips
+tips goals.svg | grep '^... 204[7-9]-' | cmp - recent-tips
+test "$(grep '^<rect class="day"' recent.svg | grep -o 'fill="#[0-9a-f]*"' | sort -u | wc -l)" -eq 9
+
+# The streaks and the best day are still the century's.
+{ echo 'Days: 2047-01-01 to 2049-12-28'; sed -n '2,4p; /^204[7-9]/p' summary; } | cmp - recent-summary
