@@ -92,7 +92,14 @@ pub fn HeatMap.new(
 }
 
 // The position in the series of the first band's January 1.
-pub fn HeatMap.first_shown_day(self) -> Size { @series.index_of(new_years_day(@first_shown_year)) }
+pub fn HeatMap.first_shown_day(self) -> Size {
+  claim result < @series.totals.size
+  claim every day in 0..@series.totals.size {
+    (day >= result) == (@series.date_at(day).year >= @first_shown_year)
+  }
+
+  @series.index_of(new_years_day(@first_shown_year))
+}
 
 spec fn is_between(date: Date, first: Date, last: Date) -> Bool {
   first.day_number() <= date.day_number() <= last.day_number()
@@ -171,6 +178,11 @@ pub fn HeatMap.cells_of(self, year: time.Year) -> List<Cell> {
       and cell.standing == @standings[@series.index_of(cell.date)]
   }
 
+  // No cell has a total that the legend's ranges leave out.
+  claim every cell in result {
+    if cell.total is some(total) { @classes.any(class => class.holds(total)) }
+  }
+
   claim every cell in result {
     spec day = @series.index_of(cell.date)
     (cell.honor is not :ordinary) == records.is_record(@series.totals, day)
@@ -242,12 +254,34 @@ pub proof fn plans_change_no_total_color_or_record(
   count: ClassCount,
   a: Plan,
   b: Plan,
+  since: time.Year,
 ) {
-  claim if HeatMap.new(series, week_start, count, a) returns one
-      and HeatMap.new(series, week_start, count, b) returns other {
+  require since <= series.last_year
+  claim if HeatMap.new(series, week_start, count, a, since) returns one
+      and HeatMap.new(series, week_start, count, b, since) returns other {
     one.series == other.series
       and one.classes == other.classes
       and one.is_record == other.is_record
       and one.best_day == other.best_day
+  }
+}
+
+pub proof fn leaving_out_years_changes_no_total_streak_or_record(
+  series: Series,
+  week_start: WeekStart,
+  count: ClassCount,
+  plan: Plan,
+  since: time.Year,
+) {
+  require since <= series.last_year
+  claim if HeatMap.new(series, week_start, count, plan, series.first_year) returns whole
+      and HeatMap.new(series, week_start, count, plan, since) returns recent {
+    recent.series == whole.series
+      and recent.standings == whole.standings
+      and recent.longest_streak == whole.longest_streak
+      and recent.other_streaks == whole.other_streaks
+      and recent.is_record == whole.is_record
+      and recent.best_day == whole.best_day
+      and (since > series.first_year or recent == whole)
   }
 }

@@ -60,6 +60,11 @@ pub fn Series.date_at(self, index: Int) -> Date {
 // The totals of the days that have data, in this year and later ones.
 pub fn Series.amounts_since(self, year: time.Year) -> List<Amount> {
   require @first_year <= year <= @last_year
+  claim every start in 0..@totals.size {
+    if @date_at(start) == (Date { year, month: 1, day: 1 }) {
+      result == @totals[start..].filter_map(total => total)
+    }
+  }
 
   @totals[@index_of(new_years_day(year))..].filter_map(total => total)
 }
