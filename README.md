@@ -2,7 +2,7 @@
 
 Turns timestamped amounts into a calendar heat map, as SVG. It totals each local day, groups the
 totals into the color classes with the least spread, and draws a band of week columns for every
-year from the first event's to the last one's.
+year from the first event's to the last one's, or just for the recent ones.
 
     stet build    # writes tmp/main
     tmp/main sample/runs.csv --clocks sample/berlin.csv --day-start 4 --title "Kilometers run" -o tmp/runs.svg
@@ -28,6 +28,7 @@ Open the picture in a browser, and point at a cell to see its date and total.
 | `--goal AMOUNT` | The least total that meets a day. It's above zero, and written as in the events | any total above zero |
 | `--off LIST` | The weekdays off, from `mon,tue,wed,thu,fri,sat,sun`, in any order, but not all seven | none |
 | `--holidays PATH` | More days off, as CSV | none |
+| `--since YEAR` | 0 to 9999. Leave out the years before this one | every year is shown |
 | `--classes N` | 1 to 9 colors. There are fewer if there are fewer distinct totals | 5 |
 | `--week-start NAME` | `monday` or `sunday` | `monday` |
 | `--title TEXT` | The heading | A Year of Days |
@@ -82,7 +83,25 @@ Without `--out` there's just the text. With it, the text is only printed once th
 `Days` gives the first and last days with data, and only the dates in that span are counted. Each
 month that it touches has a line, and each year's line follows its last month's. One with no data says
 `no data` in place of a total. Totals are exact, even beyond a day's limit. The current streak is the
-one that no missed day follows within the span. Either streak, or the best day, may be `none`.
+one that no missed day follows, up to the span's end. Either streak, or the best day, may be `none`.
+
+## Only the recent years
+    tmp/main sample/runs.csv --since 2024 --summary -o tmp/recent.svg
+
+`--since` leaves out the bands before that year. The others are drawn, even one with no events, and
+none is added. The colors are chosen from the days that are drawn, and the legend's ranges and counts
+are of those days. The summary's span begins at the first day with data in that year or later. An
+event's year is that of the day that it counts toward.
+
+Streaks and records still go by all the events. A diamond marks a day that beat every earlier one,
+drawn or not, and a streak that began before the first band keeps its whole length. If the best day or
+the longest streak lies in the years that are left out, there's no star or no outline, but the legend
+and the summary still give its dates.
+
+Every row is still checked, and the limit of 100 years goes by all the events. If there are none in
+that year or later, the exit code is 1, and nothing is printed or saved.
+
+    days: runs.csv: there are no events in 2026 or later
 
 ## The inputs
 Each file has a header, and their rows may be in any order. In the events, a time is in ISO 8601:
@@ -131,9 +150,9 @@ that have been read, and stop before anything is turned into pixels or text.
   total reaches the calendar, which runs from the first event's year to the last one's.
 - The days are refused for their span just if they'd need more than 100 years' bands, and the refusal
   holds the earliest day and the latest.
-- Two days with data share a color just when they're in the same class. Each class's lowest total,
-  highest total and count of days are true.
-- No other way of dealing the days into that many classes has less spread. There are as many classes
+- Two days that are shown and have data share a color just when they're in the same class. The classes
+  are of just those days, and each one's lowest total, highest total and count of days are true.
+- No other way of dealing those days into that many classes has less spread. There are as many classes
   as were asked for, unless every distinct total already has its own.
 - Each day is met, excused or missed just as its total, the goal, the weekdays off and the holidays say.
 - Each streak begins and ends on a met day, holds no missed day and runs as far as it can, and its
@@ -141,13 +160,16 @@ that have been read, and stop before anything is turned into pixels or text.
   The other streaks are all those of 5 met days or more.
 - Giving more days off never shortens the longest streak.
 - The goal and the days off change no total, color class or record.
+- The first year that's shown is the later of `--since` and the first event's. Leaving out years changes
+  no total, streak or record, or whether a day is met, excused or missed. A year no later than the first
+  event's changes nothing at all.
 - Splitting streaks at New Year loses no day and adds none.
 - An outline from one date of a year to another follows the lines of the grid, and encloses those
   dates' cells and no others, whichever day the week starts on.
 - The cells that are marked as records are exactly those above zero that beat every earlier day. The
   best day is the first to reach the highest total, if that's above zero.
-- The summary's span runs from the first day with data to the last, and its current streak is the one
-  that no missed day follows in that span, if there is one.
+- The summary's span runs from the first day with data that's shown to the last, and its current streak
+  is the one that no missed day follows up to the span's end, if there is one.
 - The summary's months are the calendar's, cut to the span, and each date of the span is in exactly
   one. A month's or a year's total and counts are exactly those of its days in the picture's calendar,
   and a year's are the sums of its months'.
@@ -162,11 +184,12 @@ only tested. And with `--out`, the summary is only printed after that save has s
 - Reading the CSV files and the command line, including which weekday each name stands for.
 - Saving the picture whole or not at all.
 - Refusing to save over an input or a file that isn't a picture, and the exit codes.
+- Refusing a `--since` that's after the last event's year.
 - Finding the lines of a span's earliest and latest days, and wording its message.
 - Handing each row to the clock and the totals, and the options to the calendar.
 - Writing the summary as text. The tests compare it with one that's worked out from the picture.
-- All of the drawing, including which dates it asks to have outlined. The tests read the SVG back, and
-  compare these with simple models:
+- All of the drawing, including which years get a band and which dates it asks to have outlined. The
+  tests read the SVG back, and compare these with simple models:
   - each cell's date, place, total and color, and the spread of the colors that are drawn
   - the days that each outline encloses, and that each thread, ring, dot, diamond and star is on
   - where each year's band is, and the names of the years, months and weekdays
