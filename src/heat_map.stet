@@ -198,6 +198,8 @@ pub fn HeatMap.cells_of(self, year: time.Year) -> List<Cell> {
     // A date's cell is as far into the list as the date is into its year.
     spec offset = @series.index_of(date) - first
     proof time.epoch_day_round_trip(date)
+
+    // So this is the cell that the claim asks for.
     prove cells[offset].date == date
   }
 

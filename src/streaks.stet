@@ -88,6 +88,8 @@ fn run_from(standings: [Standing], first: Size) -> Streak {
   while day < standings.size and standings[day] is not :missed {
     invariant is_unbroken(standings, first, last) and last < day <= standings.size
     invariant every between in last + 1..day { standings[between] is :excused }
+
+    // The length only grows with `last`, so the excused days never count.
     invariant length == met_days(standings, first, last)
 
     if standings[day] is :met {
