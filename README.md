@@ -138,47 +138,59 @@ hour never move these dates. A bad date, or a `to` before its `from`, is a mista
     2025-01-01,,New Year
 
 ## What's proved
-These are about the calendar that the program works out. They start from times, amounts and days off
-that have been read, and stop before anything is turned into pixels or text.
-- Every date of a year has exactly one cell, in its weekday's row, and no two share a place. The top
-  row is the weekday that was asked for.
-- A cell's color depends only on its total, and a larger total is no lighter in red, green or blue.
-  A day with no data has a color that no total has, including zero.
-- A timestamp goes to the day that the clock change in force and the starting hour give. It's
-  refused just if it's before the clock table that it needs, or its day is outside the years 0 to 9999.
+The rules on days, colors, streaks and the summary are about the calendar that the program works out.
+They start from times, amounts and options that have been read, and stop before anything is drawn or
+written as text.
+
+Days and totals:
+- A timestamp goes to the day that the clock change in force and the starting hour give. It's refused
+  only if it's before the clock table that it needs, or its day is outside the years 0 to 9999.
 - Adding an amount changes that day's total by exactly that much, and no other day's. Every day's
   total reaches the calendar, which runs from the first event's year to the last one's.
-- The days are refused for their span just if they'd need more than 100 years' bands, and the refusal
-  holds the earliest day and the latest.
-- Two days that are shown and have data share a color just when they're in the same class. The classes
-  are of just those days, and each one's lowest total, highest total and count of days are true.
-- No other way of dealing those days into that many classes has less spread. There are as many classes
-  as were asked for, unless every distinct total already has its own.
-- Each day is met, excused or missed just as its total, the goal, the weekdays off and the holidays say.
+- Days that span more than 100 calendar years are refused, and a shorter span never is. The refusal
+  gives the earliest day and the latest.
+- Every date of a year has exactly one cell, in its weekday's row, and no two share a place. The top
+  row is the weekday that was asked for.
+- The first year that's shown is the later of `--since` and the first event's. Leaving out years changes
+  no total, streak or record, or whether a day is met, excused or missed. If `--since` is no later than
+  the first event's year, the whole calendar is the same as without it.
+
+Colors, which are chosen from just the days that are shown and have data:
+- Equal totals share a color, and a larger total is no lighter in red, green or blue. A day with no
+  data has a color that no total has, including zero.
+- Each class has a color of its own, and its lowest total, highest total and count of days are right.
+- No other way of grouping the days into that many classes has less spread, which is the sum of each
+  total's squared distance from its class's mean.
+- There are as many classes as were asked for, unless every distinct total already has its own.
+
+Streaks and records, which go by all the years, even those that `--since` leaves out:
+- Each day is met, excused or missed as its total, the goal, the weekdays off and the holidays say.
 - Each streak begins and ends on a met day, holds no missed day and runs as far as it can, and its
-  length is its count of met days. None is longer than the longest, and none that's as long is earlier.
-  The other streaks are all those of 5 met days or more.
+  length is its count of met days.
+- The longest streak is really the longest, and the earliest if several tie. The streaks that are
+  picked for threads are all the others of 5 met days or more.
 - Giving more days off never shortens the longest streak.
 - The goal and the days off change no total, color class or record.
-- The first year that's shown is the later of `--since` and the first event's. Leaving out years changes
-  no total, streak or record, or whether a day is met, excused or missed. A year no later than the first
-  event's changes nothing at all.
 - Splitting streaks at New Year loses no day and adds none.
 - An outline from one date of a year to another follows the lines of the grid, and encloses those
   dates' cells and no others, whichever day the week starts on.
-- The cells that are marked as records are exactly those above zero that beat every earlier day. The
-  best day is the first to reach the highest total, if that's above zero.
-- The summary's span runs from the first day with data that's shown to the last, and its current streak
-  is the one that no missed day follows up to the span's end, if there is one.
-- The summary's months are the calendar's, cut to the span, and each date of the span is in exactly
-  one. A month's or a year's total and counts are exactly those of its days in the picture's calendar,
-  and a year's are the sums of its months'.
+- The records are exactly the days above zero that beat every earlier day. The best day is the first to
+  reach the highest total, if that's above zero.
+
+The summary:
+- Its span runs from the first day with data that's shown to the last. Its current streak is the one
+  that no missed day follows up to the span's end, if there is one.
+- Its months are the calendar's, cut to the span, and each date of the span is in exactly one. A
+  month's or a year's total and counts are exactly those of its days, and a year's are the sums of its
+  months'.
+
+Files:
+- No file is written without first passing the check that it's new, empty or a picture, after the
+  inputs have been read. It's only tested that this check judges a file rightly, that an input is
+  refused as `--out`, and that what's saved is the picture.
+- With `--out`, the summary is only printed after the save has succeeded.
 
 The proof of least spread is in src/spread.stet and src/least_spread.stet, and none of it runs.
-
-Two things are proved about files. The only write is the picture's save, and a path is only saved to if
-it passed the check on `--out` after the inputs were read. That the check judges a file rightly is
-only tested. And with `--out`, the summary is only printed after that save has succeeded.
 
 ## What's only tested
 - Reading the CSV files and the command line, including which weekday each name stands for.
@@ -200,5 +212,6 @@ that would hide a color, and the width of text is an estimate.
 
 ## What's checked at run time
 Other indexes and arithmetic, and what one function requires of another, such as a year that's in the
-calendar. If one of those checks failed, the program would stop without writing a picture. The proofs
-don't rule that out, and say nothing about time or memory.
+calendar. If one of those checks failed, the program would stop there. It would write no picture, unless
+the failure was in the summary, which is worked out after the save. The proofs don't rule out such a
+failure, and say nothing about time or memory.
