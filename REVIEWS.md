@@ -10,7 +10,8 @@ No bug was found.
 - About 160 odd times, amounts, offsets, titles and CSV files, including week dates, leap seconds,
   24:00, the years 0 and 9999, the largest amounts, stray quotes and a repeated header.
 - `--out` through chains of links, descriptors and /proc, filled during the read, hitting a size limit,
-  and shared by eight runs at once. No data file was replaced. Its own output is refused as an input.
+  and shared by eight runs at once. No data file was harmed, except as in 6 below. Its own output is
+  refused as an input.
 - A century of distinct totals in 9 classes took 1.3 s, and 5 million events with 500,000 clock changes
   took 4.7 s.
 - Two pictures in a browser, one with 54 columns and 9 classes. No label overlapped or was cut off.
@@ -33,6 +34,7 @@ Each of these follows README.md or NOTES.md, but could hurt a user, and exits wi
 5. **Dates that are exported as midnight move back a day under `--day-start`.** With `--day-start 4`,
    `2024-03-01 00:00:00` counts toward February 29, while `2024-03-01` stays. Should a file in which
    every time is midnight get a warning?
-6. **The picture can be added to a data file through a link.** If `link` leads to a.csv, then
-   `days e.csv -o link >> a.csv` adds the SVG after a.csv's rows, and so does `2>> a.csv`. No row is
-   lost. Should that be refused, as `-o a.csv` is?
+6. **Standard output isn't checked, so the picture can land in a data file.** `days a.csv >> a.csv`
+   adds the SVG after the rows. So does `days e.csv -o link >> a.csv`, or `2>> a.csv`, if `link` leads
+   to a.csv. With the rarer `1<> a.csv`, the rows are overwritten, even with `-o /dev/stdout`. Each
+   takes a redirection that the user wrote. Should it refuse to print into an input?
