@@ -38,3 +38,53 @@ Each of these follows README.md or NOTES.md, but could hurt a user, and exits wi
    adds the SVG after the rows. So does `days e.csv -o link >> a.csv`, or `2>> a.csv`, if `link` leads
    to a.csv. With the rarer `1<> a.csv`, the rows are overwritten, even with `-o /dev/stdout`. Each
    takes a redirection that the user wrote. Should it refuse to print into an input?
+
+## 2027-01-07, of 6aaa899
+This second review looked where the first didn't. It found one small bug, in the picture.
+
+### Bug
+1. **A streak that begins on December 31 or ends on January 1 shows no thread on that day.**
+
+       { echo time,amount; printf '%s,1\n' 2023-06-0{1..7} 2023-12-31 2024-01-0{1..4}; } > a.csv
+       { echo time,amount; printf '%s,1\n' 2023-06-0{1..7} 2023-12-{28..31} 2024-01-01 2024-03-05; } > b.csv
+       tmp/main a.csv -o a.svg
+       tmp/main b.csv -o b.svg
+       tmp/main b.csv --since 2024 -o recent.svg
+
+   - **The right answer:** each file has a streak of 5 days over New Year that isn't the longest, so all
+     five days are visibly on a red thread. README.md gives a thread to "another streak of 5 met days or
+     more", and NOTES.md says that streaks carry on from year to year. It also says that with `--since`
+     the legend has no key for a thread unless one is drawn.
+   - **What it did:** in Chromium, 2023-12-31 in a.svg and 2024-01-01 in b.svg look like lone days, with
+     no red at all. The thread joins just the other four, and nothing shows that it goes on. recent.svg
+     has the key `Streak of 5 days or more`, but no red anywhere in its band. The SVG does have a path
+     for that day, such as `M9 9V9`, but each screenshot is the same, byte for byte, without it.
+
+### Tried on the built program
+- Clock tables made from all 599 real time zones, 1930 to 2028, with 306,000 events around their changes
+  and the start of the day. Every day's total agreed with Python's zoneinfo.
+- 400 random calendars against the build from before `--since` (30df80a). The picture and the summary
+  were the same, byte for byte, without the option, with 0, and with the first band's year.
+- About 60 command lines: repeated, joined and missing values, dashes, numbers in odd forms, names that
+  aren't UTF-8 or have 255 bytes, and closed streams. Every Unicode character but NUL in a title gave
+  valid XML.
+- About 60 files and times as other programs export them. Latin-1, UTF-16, semicolons, lone CRs, Unix
+  times and a row of totals are all refused.
+- A terminal, sockets and slow non-blocking pipes. 150 signals around the save each left the old picture
+  or the new one whole, and the next save removed the temporary file.
+- 4.5 GB of events took 8 s or less, from a file or a pipe. 300,000 columns took 0.1 s.
+- Five pictures in a browser, with days off, only negative totals, an empty first band and an Arabic title.
+
+### For the owner to decide
+These are beside the six above. Each exits with 0 and no warning.
+1. **A repeated `--off` or `--holidays` drops the earlier one,** as NOTES.md says. With `2024-03-01,500`
+   and `2024-03-04,500`, the longest streak is 1 day with `--off sat --off sun`, and 2 days with
+   `--off sat,sun`. Of two holiday files, the first is ignored. Should they add up, or be refused?
+2. **Two stray quotes in a column that's ignored can swallow events.** Under `time,amount,note`, give
+   `2024-03-02,6,"` and `2024-03-03,7,"`, with ditto marks typed by hand. That's valid CSV for one row
+   with a note of two lines, so the 7 is lost and March 3 is missed. Should a cell that holds what looks
+   like a row get a warning?
+3. **A file that's cut short inside its last amount is accepted.** `2024-03-02,1250` cut to
+   `2024-03-02,12` counts as 12. Should a last line with no line break get a warning?
+4. **The summary is lost if it's redirected to the picture's file.** `days a.csv --summary -o p.svg > p.svg`
+   leaves just the picture. Should that be refused?
