@@ -32,6 +32,13 @@ expect_text events.csv time,amount
 expect_exit 2 "$PROGRAM" --out events.csv < events.csv
 expect_text events.csv time,amount
 
+cp events.csv a.csv
+for command in 'a.csv >> a.csv' 'a.csv --summary >> a.csv' 'a.csv 1<> a.csv'; do
+  expect_exit 2 sh -c "\"\$PROGRAM\" $command"
+  expect_text err 'standard output is an input file'
+  cmp a.csv events.csv
+done
+
 # A stream gets the picture, even if it's redirected to a file that holds something else.
 ln -s /dev/stdout to-stdout
 for stream in /dev/stdout /dev/fd/1 to-stdout /dev/stderr; do
