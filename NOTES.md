@@ -12,7 +12,8 @@
 4. Each event counts once, exactly, toward the day that my own clock says it belongs to.
 5. No other grouping of the days that are drawn into that many classes has less spread.
 6. The outlined streak is really the longest, and a marked record really beat every day before it.
-7. The picture is never saved over an input that's named, or redirected to standard input.
+7. Neither the picture nor the summary is ever written into one of the run's input files, whether
+   it's named or redirected to standard input.
 8. A file that holds something other than a picture is never replaced.
 9. Events are refused for their span just when drawing them all would need more than 100 bands, in
    whatever order the rows come, and whatever `--since` leaves out.
@@ -65,5 +66,7 @@
   It isn't locked, so another program's write during the save itself can still be lost.
 - An empty file is replaced even if it can't be read, since its size tells.
 - A link to where standard output or standard error goes, as /dev/stdout is, adds the picture to that
-  stream, whatever its file holds. Another descriptor, such as /dev/fd/3, can't be written unless its
-  file is empty (exit code 3).
+  stream, whatever its file holds, unless that's an input. Another descriptor, such as /dev/fd/3, can't
+  be written unless its file is empty (exit code 3).
+- Error messages go to standard error wherever it leads, so `days a.csv >> a.csv 2>&1` adds its
+  refusal to a.csv.

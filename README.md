@@ -42,7 +42,13 @@ doesn't matter, and a link is judged by what it leads to. Any other file is refu
 are read, and left as it was. So is one that can't be read, which counts as a picture that can't be
 written. Terminals, pipes, /dev/null and /dev/stdout are simply written to.
 
-It exits with 1 for a mistake in an input, 2 for a wrong option, a refused `--out` or an input that
+Nor will it print the picture or the summary into one of its inputs, under any name, as in
+`days a.csv >> a.csv`. That's refused before the inputs are read, and nothing is saved. It can't tell
+which file a pipe's events came from, and with `> a.csv` the shell has emptied the file already.
+
+    days: standard output is an input file
+
+It exits with 1 for a mistake in an input, 2 for a wrong option, a refused output or an input that
 can't be read, and 3 if the picture or the summary can't be written.
 
 ## Goals, days off and streaks
@@ -186,8 +192,10 @@ The summary:
 
 Files:
 - No file is written without first passing the check that it's new, empty or a picture, after the
-  inputs have been read. It's only tested that this check judges a file rightly, that an input is
-  refused as `--out`, and that what's saved is the picture.
+  inputs have been read.
+- Neither the picture nor the summary is printed or saved without first passing the check that it
+  isn't going into an input. It's only tested that these two checks judge a file rightly, and that
+  what's saved is the picture.
 - With `--out`, the summary is only printed after the save has succeeded.
 
 The proof of least spread is in src/spread.stet and src/least_spread.stet, and none of it runs.
@@ -195,7 +203,7 @@ The proof of least spread is in src/spread.stet and src/least_spread.stet, and n
 ## What's only tested
 - Reading the CSV files and the command line, including which weekday each name stands for.
 - Saving the picture whole or not at all.
-- Refusing to save over an input or a file that isn't a picture, and the exit codes.
+- Telling whether an output is one of the inputs, or a file that isn't a picture, and the exit codes.
 - Refusing a `--since` that's after the last event's year.
 - Finding the lines of a span's earliest and latest days, and wording its message.
 - Handing each row to the clock and the totals, and the options to the calendar.

@@ -51,9 +51,11 @@ fn unwritable(reason: io.Error) -> Failure {
   Failure { exit_code: 3, message: "couldn't write the picture: {reason}" }
 }
 
-// Standard input may be redirected from a file. A terminal can safely be both input and output.
-fn would_overwrite_input(options: Options) -> Bool {
-  out = options.out?.path() else return false
+const standard_output: Path = "/dev/stdout"
+
+// Whether this is a regular file that the run reads, perhaps as its standard input. A terminal can
+// safely be both input and output.
+fn is_input(out: Path, options: Options) -> Bool {
   existing = io.stat(out) catch e { fail unwritable(e) }
   if existing?.kind != some(:file) { return false }
 
@@ -63,14 +65,28 @@ fn would_overwrite_input(options: Options) -> Bool {
     or (options.holidays is some(holidays) and io.is_same_file(out, holidays.path()))
 }
 
+// A save doesn't follow a link such as /dev/stdout to its file. It adds to the stream instead.
+fn is_stream(out: Path) -> Bool {
+  is_link = file_details.metadata(out, follow: false)?.kind == some(:link)
+  is_link and Disk.save_target(out) is :same
+}
+
+fn check_inputs_are_kept(options: Options) {
+  prints_into_input = Failure { exit_code: 2, message: "standard output is an input file" }
+  if (options.out is none or options.summary) and is_input(standard_output, options) {
+    fail prints_into_input
+  }
+
+  if options.out?.path() is some(out) and is_input(out, options) {
+    if is_stream(out) and io.is_same_file(out, standard_output) { fail prints_into_input }
+    fail Failure { exit_code: 2, message: "--out names an input file" }
+  }
+}
+
 // Whether saving here would replace a file that's neither empty nor a picture.
 fn would_replace_data(out: Path) -> Bool {
   existing = io.stat(out) else return false
-  if existing.kind != :file or existing.size == 0 { return false }
-
-  // A save doesn't follow a link such as /dev/stdout to its file. It adds to the stream instead.
-  is_link = file_details.metadata(out, follow: false)?.kind == some(:link)
-  if is_link and Disk.save_target(out) is :same { return false }
+  if existing.kind != :file or existing.size == 0 or is_stream(out) { return false }
 
   opening = io.open(out).read_exact(0, 4) else return true
   opening != "<svg".bytes
@@ -118,10 +134,7 @@ fn print_summary(map: HeatMap) {
 fn run(options: Options) {
   claim before print_summary(_) { options.out is none or io.save_or_print returned _ }
 
-  if would_overwrite_input(options) {
-    fail Failure { exit_code: 2, message: "--out names an input file" }
-  }
-
+  check_inputs_are_kept(options)
   out = options.out?.path()
   check_replaceable(out)
   map = read_map(options)
@@ -145,6 +158,15 @@ claim before io.save_or_print(out, _) {
       and after read_map returned _ { would_replace_data(path) returned false }
   }
 }
+
+// Wherever the picture or the summary goes, that was found not to be one of the inputs.
+spec fn is_cleared(out: Path) -> Bool {
+  any read_map(options) returned _ { is_input(out, options) returned false }
+}
+
+claim never uses Stdout except [io.save_or_print, print_summary, cli.read, cli.report]
+claim before io.save_or_print(out, _) { is_cleared(out else standard_output) }
+claim before print_summary(_) { is_cleared(standard_output) }
 
 fn main() -> u8 {
   options = cli.read<Options>("days") catch e { return cli.report(e) }
