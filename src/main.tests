@@ -557,6 +557,64 @@ test "each year's line follows its months', and the picture is saved too" with s
   })
 }
 
+test "the weekdays and the holidays of several options add up" with scenarios {
+  input = "time,amount\n2024-03-01,500\n2024-03-04,500\n2024-03-07,650\n2024-03-11,500\n"
+  expected = """
+    Days: 2024-03-01 to 2024-03-11
+    Longest streak: 4 days, 2024-03-01 to 2024-03-11
+    Current streak: 4 days, 2024-03-01 to 2024-03-11
+    Best day: 650 on 2024-03-07
+    2024-03: total 2,150, met 4, missed 0, excused 7
+    2024: total 2,150, met 4, missed 0, excused 7
+    """
+  with_tool(() => {
+    scenarios.write_file("public.csv", "from,to\n2024-03-08,\n2024-03-06,\n")
+    scenarios.write_file("leave.csv", "to,from\n2024-03-06,2024-03-05\n")
+    expect_summary(
+      "--off sat --holidays public.csv --off sun --holidays leave.csv",
+      input,
+      expected,
+    )
+  })
+}
+
+test "lists that name all seven weekdays between them are refused" with scenarios {
+  with_tool(() => {
+    expect run_command("events --off mon,tue,wed,thu --off fri,sat,sun --summary") == all_days_off
+  })
+}
+
+const all_days_off = refused(2, "the --off lists name all seven weekdays between them")
+
+test "every holiday file is an input, and a mistake's message names its file" with scenarios {
+  holidays =
+    each("--holidays public.csv --holidays leave.csv", "--holidays leave.csv --holidays public.csv")
+  with_tool(() => {
+    scenarios.write_file("public.csv", "from,to\n2024-01-01,\n2024-02-30,\n")
+    scenarios.write_file("leave.csv", "from,to\n2024-03-05,\n")
+    expect run_command("events {holidays} --summary")
+      == refused(1, "public.csv, line 3: expected a date such as 2024-12-24, with no time")
+    expect run_command("events {holidays} -o leave.csv") == refused(2, "--out names an input file")
+  })
+}
+
+test "of any other option that's repeated, the last one counts" with scenarios {
+  (earlier, later) = each(
+    ("--clocks missing", "--clocks berlin"),
+    ("--day-start 23", "--day-start 4"),
+    ("--goal 40", "--goal 5"),
+    ("--since 2025", "--since 2024"),
+    ("--classes 1", "--classes 2"),
+    ("--week-start monday", "--week-start sunday"),
+    ("--title One", "--title Two"),
+    ("-o berlin", "--out map.svg"),
+  )
+  with_tool(() => {
+    ended = run_command("events {earlier} {later}")
+    expect ended.exit_code == 0 and ended == run_command("events {later}")
+  })
+}
+
 test "a month off has no data, and doesn't make a streak longer" with scenarios {
   input = """
     time,amount
