@@ -598,6 +598,54 @@ test "every holiday file is an input, and a mistake's message names its file" wi
   })
 }
 
+type WeekdayIndex = Int where 0 <= it < 7
+type WeekdayList = List<WeekdayIndex> where 1 <= it.size <= 5
+type JanuaryDay = Int where 1 <= it <= 31
+type HolidayRows = List<(JanuaryDay, JanuaryDay)> where it.size <= 3
+type OptionOff = weekdays(WeekdayList) | holidays(HolidayRows)
+type OptionsOff = List<OptionOff> where it.size <= 5
+
+// January 2024 began on a Monday.
+test "just the days that are given are off, however they're split among options and files" (
+  options: OptionsOff,
+) with scenarios {
+  set_time_limit(120s)
+
+  names = "mon tue wed thu fri sat sun".words().list()
+  with_tool(() => {
+    var arguments = "events", weekdays = Set<Int>(), holidays = Set<Int>()
+    for at, option in options {
+      match option {
+        :weekdays(list) => {
+          arguments.add(" --off {list.map(index => names[index]).join(",")}")
+          for index in list { weekdays.add(index) }
+        }
+        :holidays(rows) => {
+          var file = "from,to\n"
+          for (a, b) in rows {
+            file.add("2024-01-{min(a, b).zero_pad(2)},2024-01-{max(a, b).zero_pad(2)}\n")
+            for day in min(a, b)..=max(a, b) { holidays.add(day) }
+          }
+
+          scenarios.write_file("{at}.csv", file)
+          arguments.add(" --holidays {at}.csv")
+        }
+      }
+    }
+
+    ended = run_command(arguments)
+    if weekdays.size == 7 {
+      expect ended == all_days_off
+    } else {
+      expect ended.exit_code == 0
+      for day in 1..=31 {
+        expect ended.stdout.contains("2024-01-{day.zero_pad(2)}: no data (day off)<")
+          == (weekdays.has((day - 1) % 7) or holidays.has(day))
+      }
+    }
+  })
+}
+
 test "of any other option that's repeated, the last one counts" with scenarios {
   (earlier, later) = each(
     ("--clocks missing", "--clocks berlin"),

@@ -52,5 +52,6 @@ try_outputs clocks.original '"$PROGRAM" --clocks input -o "$out" < events.origin
 try_outputs clocks.original '"$PROGRAM" events.original --clocks /dev/stdin -o "$out" < input'
 try_outputs holidays.original '"$PROGRAM" --holidays input -o "$out" < events.original'
 try_outputs holidays.original '"$PROGRAM" events.original --holidays /dev/stdin -o "$out" < input'
+try_outputs holidays.original '"$PROGRAM" events.original --holidays input --holidays holidays.original -o "$out"'
 
 [ "$failures" = 0 ] || { echo "$failures cases failed"; exit 1; }

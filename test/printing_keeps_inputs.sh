@@ -68,6 +68,8 @@ try_printing clocks.original '"$PROGRAM" --clocks input < events.original'
 try_printing clocks.original '"$PROGRAM" events.original --clocks /dev/stdin < input'
 try_printing holidays.original '"$PROGRAM" --holidays input < events.original'
 try_printing holidays.original '"$PROGRAM" events.original --holidays /dev/stdin < input'
+try_printing holidays.original '"$PROGRAM" events.original --holidays input --holidays holidays.original'
+try_printing holidays.original '"$PROGRAM" events.original --holidays holidays.original --holidays input'
 
 # The refusal comes before any input is read.
 original=mistake.original
