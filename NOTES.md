@@ -26,6 +26,7 @@
 13. Every day that's drawn has the same total as without `--since`.
 14. Without `--since`, or with a year no later than the first band's, the picture and the summary are
     byte for byte the same as if there were no such option.
+15. Every day off that I give counts, however I split them among options and files.
 
 ## Other rules
 - Column names ignore case and spaces around them. Other columns and blank rows are ignored.
@@ -46,8 +47,7 @@
   its count of met days.
 - A date that the clocks skip, as Samoa's did 2011-12-30, has a cell with no data, so it ends a streak
   unless it's a day off.
-- `--off` takes the names in lower case, with no spaces and no empty item. Like any option, if it's
-  given twice, the last one counts.
+- `--off` takes the names in lower case, with no spaces and no empty item.
 - A holiday's dates can be written in any way that an event's bare date can, such as 20241224. A time
   is refused, even midnight. A file with no holidays still needs its header.
 - Days off are marked throughout the years that are drawn, even before the first day with data or

@@ -35,6 +35,10 @@ Open the picture in a browser, and point at a cell to see its date and total.
 | `--summary` | Print a summary in place of the picture | |
 | `-o`, `--out PATH` | Where to save the picture. It can't be an input | standard output |
 
+`--off` and `--holidays` add up if they're repeated, in any order, so `--off sat --off sun` is the same
+as `--off sat,sun`. Lists that name all seven weekdays between them are refused. If any other option
+is repeated, the last one counts.
+
 A long title shrinks to stay on one line. A very long one, or one of very wide letters, may not fit.
 
 `--out` replaces a regular file only if it's empty or its first four bytes are `<svg`. Its name
@@ -170,6 +174,7 @@ Colors, which are chosen from just the days that are shown and have data:
 - There are as many classes as were asked for, unless every distinct total already has its own.
 
 Streaks and records, which go by all the years, even those that `--since` leaves out:
+- Joining the `--off` lists loses no weekday and adds none, and is refused just if they name all seven.
 - Each day is met, excused or missed as its total, the goal, the weekdays off and the holidays say.
 - Each streak begins and ends on a met day, holds no missed day and runs as far as it can, and its
   length is its count of met days.
@@ -206,7 +211,8 @@ The proof of least spread is in src/spread.stet and src/least_spread.stet, and n
 - Telling whether an output is one of the inputs, or a file that isn't a picture, and the exit codes.
 - Refusing a `--since` that's after the last event's year.
 - Finding the lines of a span's earliest and latest days, and wording its message.
-- Handing each row to the clock and the totals, and the options to the calendar.
+- Handing each row to the clock and the totals, and the options and every file's holidays to the
+  calendar.
 - Writing the summary as text. The tests compare it with one that's worked out from the picture.
 - All of the drawing, including which years get a band and which dates it asks to have outlined. The
   tests read the SVG back, and compare these with simple models:

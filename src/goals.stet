@@ -32,6 +32,17 @@ pub WeekdaysOff is FromText {
   }
 }
 
+// The weekdays that are in any of the lists, or none if that's all seven.
+pub fn WeekdaysOff.union(lists: [WeekdaysOff]) -> WeekdaysOff? {
+  claim (result is none) == every day: Weekday { lists.any(list => list.days.has(day)) }
+  claim if result is some(off) {
+    every day: Weekday { off.days.has(day) == lists.any(list => list.days.has(day)) }
+  }
+
+  days = Weekday.all.filter(day => lists.any(list => list.days.has(day)))
+  if days.size == Weekday.all.size { none } else { WeekdaysOff { days } }
+}
+
 // Includes both ends.
 pub data Holiday { from: Date, to: Date }
 

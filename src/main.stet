@@ -19,8 +19,8 @@ data Options {
   clocks: cli.File?,  // CSV of clock changes, with the columns from and offset
   day_start: time.Hour = 0,  // the hour at which your day begins
   goal: Goal?,  // the least total that counts toward a streak
-  off: WeekdaysOff?,  // the weekdays that don't break a streak, such as sat,sun
-  holidays: cli.File?,  // CSV of more days off, with the columns from and to
+  off: List<WeekdaysOff>,  // the weekdays that don't break a streak, such as sat,sun
+  holidays: List<cli.File>,  // CSV of more days off, with the columns from and to
   since: time.Year?,  // leave out the years before this one
   classes: ClassCount = 5,  // how many colors to use
   week_start: WeekStart = :monday,  // the weekday in the top row
@@ -62,7 +62,7 @@ fn is_input(out: Path, options: Options) -> Bool {
   events: Path = options.events?.path() else "/dev/stdin"
   io.is_same_file(out, events)
     or (options.clocks is some(clocks) and io.is_same_file(out, clocks.path()))
-    or (options.holidays is some(holidays) and io.is_same_file(out, holidays.path()))
+    or options.holidays.any(holidays => io.is_same_file(out, holidays.path()))
 }
 
 // A save doesn't follow a link such as /dev/stdout to its file. It adds to the stream instead.
@@ -100,7 +100,7 @@ fn check_replaceable(out: Path?) {
   }
 }
 
-fn read_map(options: Options) -> HeatMap {
+fn read_map(options: Options, weekdays_off: WeekdaysOff) -> HeatMap {
   var days = LocalDays { start: options.day_start }
   if options.clocks is some(file) {
     days.clocks = input.read_clock_table(io.read(file.path())) catch BadInput(problem) {
@@ -108,9 +108,9 @@ fn read_map(options: Options) -> HeatMap {
     }
   }
 
-  var plan = Plan { goal: options.goal, weekdays_off: options.off else WeekdaysOff {} }
-  if options.holidays is some(file) {
-    plan.holidays = input.read_holidays(io.read(file.path())) catch BadInput(problem) {
+  var plan = Plan { goal: options.goal, weekdays_off }
+  for file in options.holidays {
+    plan.holidays += input.read_holidays(io.read(file.path())) catch BadInput(problem) {
       fail bad_input(file, problem)
     }
   }
@@ -134,10 +134,15 @@ fn print_summary(map: HeatMap) {
 fn run(options: Options) {
   claim before print_summary(_) { options.out is none or io.save_or_print returned _ }
 
+  weekdays_off = WeekdaysOff.union(options.off) else fail Failure {
+    exit_code: 2,
+    message: "the --off lists name all seven weekdays between them",
+  }
+
   check_inputs_are_kept(options)
   out = options.out?.path()
   check_replaceable(out)
-  map = read_map(options)
+  map = read_map(options, weekdays_off)
   if out is not none or not options.summary {
     picture = svg.draw(map, options.title)
 
