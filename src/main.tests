@@ -471,6 +471,45 @@ test "the holidays are an input like the others" with scenarios {
   })
 }
 
+test "ditto marks that would join two rows are refused" with scenarios {
+  with_tool(() => {
+    scenarios.write_file(
+      "log.csv",
+      "time,amount,note\n2024-03-01,5,park\n2024-03-02,6,\"\n2024-03-03,7,\"\n2024-03-04,8,road\n",
+    )
+    expect run_command("log.csv --summary")
+      == refused(1, "log.csv, line 3: a quoted cell seems to hold another row")
+
+    scenarios.write_file(
+      "h.csv",
+      "name,from,to\nChristmas,2024-12-24,\n\",2024-12-25,\n\",2024-12-26,\n",
+    )
+    expect run_command("events --holidays h.csv --summary")
+      == refused(1, "h.csv, line 3: a quoted cell seems to hold another row")
+  })
+}
+
+test "other notes of several lines are read" with scenarios {
+  input = """
+    time,amount,note
+    2024-03-01,5,"Bought
+    eggs, milk, bread"
+    2024-03-02,6,"
+    2024-02-20, called back
+    solved"
+    2024-03-03,7,"\""\"
+    """
+  expected = """
+    Days: 2024-03-01 to 2024-03-03
+    Longest streak: 3 days, 2024-03-01 to 2024-03-03
+    Current streak: 3 days, 2024-03-01 to 2024-03-03
+    Best day: 7 on 2024-03-03
+    2024-03: total 18, met 3, missed 0, excused 0
+    2024: total 18, met 3, missed 0, excused 0
+    """
+  with_tool(() => expect_summary("", input, expected))
+}
+
 test "the summary takes the picture's place, or follows its save" with scenarios {
   with_tool(() => {
     printed = run_command("events --summary")
