@@ -31,6 +31,8 @@
 ## Other rules
 - Column names ignore case and spaces around them. Other columns and blank rows are ignored.
 - A column that's read can't be named twice, and every row has as many cells as the header.
+- The rule on a row inside a quoted cell covers the header too, and comes before that row's other
+  mistakes. It takes each line as it was typed, so a time may have spaces around it, but not quotes.
 - A blank amount is an error, and not a zero. So is a file with no events.
 - A leap second belongs to the minute that it ends, and 24:00 is the next date's 00:00.
 - Instants are compared to the nanosecond, and two rows of the clock table can't have the same one.

@@ -147,6 +147,16 @@ hour never move these dates. A bad date, or a `to` before its `from`, is a mista
     2024-12-24,2024-12-31,Closed for Christmas
     2025-01-01,,New Year
 
+A quoted cell may run over several lines, so two stray quotes, such as ditto marks, can join their rows
+into one. In all three kinds of file, a row that runs over several lines is therefore a mistake if two
+of those lines, split at every comma, each have as many cells as the header, with a valid time or date
+under `time` or `from`. The message gives the row's first line. Other notes of several lines are read.
+
+    days: log.csv, line 3: a quoted cell seems to hold another row
+
+This can't catch every stray quote. If one of the two joined rows has a mistyped date, a quoted time
+or a comma in a note, the second may still be lost. To write a ditto mark safely, type `""""`.
+
 ## What's proved
 The rules on days, colors, streaks and the summary are about the calendar that the program works out.
 They start from times, amounts and options that have been read, and stop before anything is drawn or
@@ -206,7 +216,8 @@ Files:
 The proof of least spread is in src/spread.stet and src/least_spread.stet, and none of it runs.
 
 ## What's only tested
-- Reading the CSV files and the command line, including which weekday each name stands for.
+- Reading the CSV files and the command line, including which weekday each name stands for, and
+  noticing a row inside a quoted cell.
 - Saving the picture whole or not at all.
 - Telling whether an output is one of the inputs, or a file that isn't a picture, and the exit codes.
 - Refusing a `--since` that's after the last event's year.

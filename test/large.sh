@@ -56,3 +56,9 @@ test "$(grep '^<rect class="day"' recent.svg | grep -o 'fill="#[0-9a-f]*"' | sor
 
 # The streaks and the best day are still the century's.
 { echo 'Days: 2047-01-01 to 2049-12-28'; sed -n '2,4p; /^204[7-9]/p' summary; } | cmp - recent-summary
+
+# Each of the million events gets a note of two lines, and then two ditto marks follow them all.
+awk 'NR == 1 { print $0 ",note" } NR > 1 { print $0 ",\"Bought\neggs, milk, bread\"" }' events.csv > noted.csv
+"$PROGRAM" noted.csv --clocks clocks.csv --classes 9 | cmp - century.svg
+printf '2024-03-02,6,"\n2024-03-03,7,"\n' >> noted.csv
+"$PROGRAM" noted.csv 2>&1 | grep -q 'line 2000002: a quoted cell seems to hold another row'
