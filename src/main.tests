@@ -256,6 +256,36 @@ test "the longest streak is outlined in both of its years, and others are thread
   })
 }
 
+test "a thread that ends on January 1 shows above that day, and below December 31" with scenarios {
+  input = "time,amount\n{daily("2023-06-01", 7)}{daily("2023-12-28", 5)}2024-03-05,1\n"
+  expected = """
+    Days: 2023-06-01 to 2024-03-05
+    Longest streak: 7 days, 2023-06-01 to 2023-06-07
+    Current streak: 1 day, 2024-03-05 to 2024-03-05
+    Best day: 1 on 2023-06-01
+    2023-06: total 7, met 7, missed 23, excused 0
+    2023-07: no data, met 0, missed 31, excused 0
+    2023-08: no data, met 0, missed 31, excused 0
+    2023-09: no data, met 0, missed 30, excused 0
+    2023-10: no data, met 0, missed 31, excused 0
+    2023-11: no data, met 0, missed 30, excused 0
+    2023-12: total 4, met 4, missed 27, excused 0
+    2023: total 11, met 11, missed 203, excused 0
+    2024-01: total 1, met 1, missed 30, excused 0
+    2024-02: no data, met 0, missed 29, excused 0
+    2024-03: total 1, met 1, missed 4, excused 0
+    2024: total 2, met 2, missed 63, excused 0
+    """
+  with_tool(() => {
+    expect_summary("-o b.svg", input, expected)
+
+    // December 31's square ends at 124, and January 1's begins at 2.
+    picture = scenarios.read_file("b.svg") else panic("it was saved")
+    expect paths(picture, "streak") == ["M945 63V126", "M9 0V9"]
+    expect paths(run_command("--since 2024", input: input).stdout, "streak") == ["M9 0V9"]
+  })
+}
+
 // The `d` of each path of this class in the years' bands, which follow the legend.
 fn paths(picture: Str, class: Str) -> List<Text> {
   bands = picture.cut_text(`<g class="year"`).1 else panic("there's a year")
