@@ -108,6 +108,30 @@ pub fn Group.dates_along(self, thread: Element) -> List<Date> {
   })
 }
 
+// Whether a thread crosses the whole of the margin above a square, and the one below it. The square
+// hides the rest.
+pub data Showing { date: Date, above: Bool, below: Bool }
+
+const cell_margin = 2
+
+// Lists the days beside whose squares a thread can be seen.
+pub fn Group.threads_showing(self) -> List<Showing> {
+  lines = @all_of("streak").flat_map(thread => thread.lines())
+  @all_of("day")
+    .map(cell => Showing {
+      date: cell.date(),
+      above: covers(lines, cell.center().x, cell.start().y - cell_margin),
+      below: covers(lines, cell.center().x, cell.end().y),
+    })
+    .filter(day => day.above or day.below)
+}
+
+fn covers(lines: [Line], x: Int, margin_top: Int) -> Bool {
+  lines.any(
+    line => line.from.x == x and line.from.y <= margin_top and margin_top + cell_margin <= line.to.y
+  )
+}
+
 // The date whose cell a ring, a diamond or a star is on.
 pub fn Group.date_under(self, mark: Element) -> Date {
   point = if mark.tag == "circle" { mark.center() } else { mark.tip() }

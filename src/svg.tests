@@ -4,7 +4,7 @@ import ./clocks { LocalDays }
 import ./goals { Holiday, Plan, Weekday, WeekdaysOff }
 import ./grid { WeekStart }
 import ./input
-import ./picture { Element, Group, Picture }
+import ./picture { Element, Group, Picture, Showing }
 
 fn date(year: Int, month: Int, day: Int) -> Date {
   Date.of(year, month, day) else panic("that's a date")
@@ -179,6 +179,11 @@ fn expect_right_marks(
   expect dates_marked(page, "best") == if best is some((day, _)) { shown([day], since) } else { [] }
   expect dates_marked(page, "zero") == zeros
 
+  // Red shows beside every day of a thread: above all but its first, and below all but its last.
+  expect page.all_of("year").flat_map(band => band.threads_showing())
+    == others.flat_map(run => shown(filled_in(run), since)
+      .map(day => Showing { date: day, above: day != run[0], below: day != run[run.size - 1] }))
+
   met = runs.flat_map(run => run)
   calendar = date(events[0].0.year, 1, 1).through(date(events[events.size - 1].0.year, 12, 31))
   excused = shown(calendar, since).filter(day => is_off(plan, day) and not met.has(day))
@@ -214,6 +219,14 @@ test "a streak at New Year is marked on every one of its days, even if a year ha
   streak = repeated(plus(date(2022, 12, 26), each(0..8)), 5, 1)
   summer = repeated(date(2023, 7, 1), each(1, 6), 2)
   expect_right_marks([(date(2022, 1, 1), 0)] + streak + summer, each(WeekStart.all))
+}
+
+test "a thread shows that it goes on over New Year, whichever weekday that is" {
+  // The streak begins or ends just at New Year, or a day beyond it.
+  year = each(2017..=2023)
+  streak = repeated(plus(date(year, 12, 31), each(-4, -3, 0, 1)), 5, 1)
+  events = streak + repeated(date(year + 1, 7, 1), 6, 2)
+  expect_right_marks(events, each(WeekStart.all), since: each(year, year + 1))
 }
 
 test "a streak can fill a year, or be the calendar's first or last day" {
