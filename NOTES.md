@@ -27,6 +27,7 @@
 14. Without `--since`, or with a year no later than the first band's, the picture and the summary are
     byte for byte the same as if there were no such option.
 15. Every day off that I give counts, however I split them among options and files.
+16. Every day of a threaded streak that's drawn has red showing beside its square.
 
 ## Other rules
 - Column names ignore case and spaces around them. Other columns and blank rows are ignored.

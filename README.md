@@ -63,7 +63,8 @@ Every date is one of these:
 
 A streak begins and ends on a met day, holds no missed day, and runs as far as it can. Its length is
 its count of met days, while its outline or thread also runs through the excused days between them.
-The legend gives the goal. Goals and days off change no total, color or record.
+Where a thread goes on into another week or year, red shows beyond the square, even if `--since` hides
+the earlier year. The legend gives the goal. Goals and days off change no total, color or record.
 
 ## The summary
 Say that a shop closes at weekends and aims for 500 a day, and that sales.csv is this:
@@ -192,7 +193,8 @@ Streaks and records, which go by all the years, even those that `--since` leaves
   picked for threads are all the others of 5 met days or more.
 - Giving more days off never shortens the longest streak.
 - The goal and the days off change no total, color class or record.
-- Splitting streaks at New Year loses no day and adds none.
+- Splitting streaks at New Year loses no day and adds none, and each part records rightly whether its
+  streak began earlier or ends later.
 - An outline from one date of a year to another follows the lines of the grid, and encloses those
   dates' cells and no others, whichever day the week starts on.
 - The records are exactly the days above zero that beat every earlier day. The best day is the first to
@@ -229,6 +231,7 @@ The proof of least spread is in src/spread.stet and src/least_spread.stet, and n
   tests read the SVG back, and compare these with simple models:
   - each cell's date, place, total and color, and the spread of the colors that are drawn
   - the days that each outline encloses, and that each thread, ring, dot, diamond and star is on
+  - where a thread shows above and below the squares
   - where each year's band is, and the names of the years, months and weekdays
   - the legend's colors, ranges, counts and dates
 

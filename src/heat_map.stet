@@ -105,29 +105,44 @@ spec fn is_between(date: Date, first: Date, last: Date) -> Bool {
   first.day_number() <= date.day_number() <= last.day_number()
 }
 
-// The first and last dates that each streak has in this year.
-pub fn HeatMap.parts_in(self, year: time.Year, in_order: [Streak]) -> List<(Date, Date)> {
+// The first and last dates that a streak has in one year, and whether it runs beyond them.
+pub data Part { first: Date, last: Date, began_earlier: Bool, ends_later: Bool }
+
+pub fn HeatMap.parts_in(self, year: time.Year, in_order: [Streak]) -> List<Part> {
   require @series.first_year <= year <= @series.last_year
   proved require streaks.are_in_order(in_order)
   claim every part in result {
-    part.0.year == year and part.1.year == year and is_between(part.0, part.0, part.1)
+    part.first.year == year
+      and part.last.year == year
+      and is_between(part.first, part.first, part.last)
   }
 
   // The parts cover every day that a streak has in this year, and no other.
   claim every date: Date {
     if date.year == year {
-      result.any(part => is_between(date, part.0, part.1))
+      result.any(part => is_between(date, part.first, part.last))
         == in_order.any(streak => streak.first <= @series.index_of(date) <= streak.last)
     }
+  }
+
+  // A part runs on just where its streak has the day before it, or the day after.
+  claim every part in result {
+    part.began_earlier
+        == in_order.any(streak => streak.first < @series.index_of(part.first) <= streak.last)
+      and part.ends_later
+        == in_order.any(streak => streak.first <= @series.index_of(part.last) < streak.last)
   }
 
   first = @series.index_of(new_years_day(year))
   last = @series.index_of(new_years_eve(year))
   from = in_order.partition_point(streak => streak.last < first)
   to = in_order.partition_point(streak => streak.first <= last)
-  in_order[from..to].map(
-    streak => (@series.date_at(max(streak.first, first)), @series.date_at(min(streak.last, last)))
-  )
+  in_order[from..to].map(streak => Part {
+    first: @series.date_at(max(streak.first, first)),
+    last: @series.date_at(min(streak.last, last)),
+    began_earlier: streak.first < first,
+    ends_later: streak.last > last,
+  })
 }
 
 // The outline of the cells from one date to another.

@@ -3,7 +3,7 @@ import markup
 import time { Date }
 import unicode
 import ./grid { Place, Row, place_of }
-import ./heat_map { Cell, HeatMap }
+import ./heat_map { Cell, HeatMap, Part }
 import ./palette { Color, color_of }
 import ./totals { Amount, show }
 import ./wording { best_day_text, days_text, streak_text }
@@ -120,14 +120,17 @@ fn draw_month(map: HeatMap, month: time.YearMonth) -> Html {
 }
 
 // A thread that runs behind a streak's cells, so that they look like beads on a string. Where the
-// streak goes on into another week, the thread runs to the edge of the grid.
-fn draw_thread(map: HeatMap, first: Date, last: Date) -> Html {
-  from = place_of(first, map.week_start)
-  to = place_of(last, map.week_start)
+// streak goes on into another week or year, the thread runs past the square to the grid's next
+// line.
+fn draw_thread(map: HeatMap, part: Part) -> Html {
+  from = place_of(part.first, map.week_start)
+  to = place_of(part.last, map.week_start)
+  start = if part.began_earlier { from.row * pitch } else { center_of(from).y }
+  end = if part.ends_later { (to.row + 1) * pitch } else { center_of(to).y }
   var path = ""
   for column in from.column..=to.column {
-    top = if column == from.column { center_of(from).y } else { 0 }
-    bottom = if column == to.column { center_of(to).y } else { 7 * pitch }
+    top = if column == from.column { start } else { 0 }
+    bottom = if column == to.column { end } else { 7 * pitch }
     path.add("M{column * pitch + pitch / 2} {top}V{bottom}")
   }
 
@@ -137,14 +140,13 @@ fn draw_thread(map: HeatMap, first: Date, last: Date) -> Html {
 fn draw_longest_streak(map: HeatMap, year: time.Year) -> List<Html> {
   streak = map.longest_streak else return []
   map.parts_in(year, [streak])
-    .map(((first, last)) => "<path class='longest' d='{outline_path(map, first, last)}'/>\n")
+    .map(part => "<path class='longest' d='{outline_path(map, part.first, part.last)}'/>\n")
 }
 
 // `top` is where the band's heading begins. Inside the band, the origin is the grid's top left.
 fn draw_year(map: HeatMap, year: time.Year, top: Int) -> Html {
   months = List.filled_by(12, index => time.YearMonth { year, month: index + 1 })
-  threads =
-    map.parts_in(year, map.other_streaks).map(((first, last)) => draw_thread(map, first, last))
+  threads = map.parts_in(year, map.other_streaks).map(part => draw_thread(map, part))
   """
     <g class="year" transform="translate({grid_left} {top + band_heading_height})">
     <text class="year-name" x="{margin - grid_left}" y="-25">{year}</text>
