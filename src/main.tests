@@ -412,6 +412,15 @@ test "a goal that isn't an amount above zero is refused" with scenarios {
   })
 }
 
+test "a goal that's too large is told the limit" with scenarios {
+  with_tool(() => {
+    expect run_command("events --goal 10000000000000 --summary") == refused(
+      2,
+      "--goal has to be a number with at most 6 decimal places and within 9.2 trillion of 0 (see --help)",
+    )
+  })
+}
+
 test "weekdays off come in any order, and may repeat" with scenarios {
   with_tool(() => {
     input = "time,amount\n2024-01-05,1\n2024-01-08,1"
