@@ -25,7 +25,7 @@ Open the picture in a browser, and point at a cell to see its date and total.
 | `EVENTS` | The events, as CSV | standard input |
 | `--clocks PATH` | The table of clock changes, as CSV | each timestamp's own clock |
 | `--day-start HOUR` | 0 to 23. With 4, an event at 03:59 counts toward the date before | 0 |
-| `--goal AMOUNT` | The least total that meets a day. It's above zero, and written as in the events | any total above zero |
+| `--goal AMOUNT` | The least total that meets a day. It's above zero, and written as in the events, with the same limits | any total above zero |
 | `--off LIST` | The weekdays off, from `mon,tue,wed,thu,fri,sat,sun`, in any order, but not all seven | none |
 | `--holidays PATH` | More days off, as CSV | none |
 | `--since YEAR` | 0 to 9999. Leave out the years before this one | every year is shown |

@@ -3,7 +3,21 @@ import time { Date }
 import ./totals { Amount, Series }
 
 // The least that a day's total has to be.
-pub type Goal = Amount where it > 0, "has to be above zero"
+pub type Goal = Amount where it > 0
+
+// A goal on the command line. A plain Amount's refusal there would only give its decimal places.
+pub type TypedGoal = TypedAmount where it.amount > 0, "has to be above zero"
+pub data TypedAmount { amount: Amount }
+
+pub TypedAmount is Shown {
+  fn text(self) -> Text { @amount.text() }
+}
+
+pub TypedAmount is FromText {
+  misfit = "has to be a number with at most 6 decimal places and within 9.2 trillion of 0"
+
+  fn read(text: Str) -> TypedAmount? { TypedAmount { amount: try Amount.read(text) } }
+}
 
 pub table Weekday | number: Int {
   mon             | 1
