@@ -1,9 +1,7 @@
 # Notes
 
 ## Open questions about the spec
-- Should `--since` also find the longest streak and the records among just the years that are drawn?
-  Its ticket doesn't name them, and rules 6 and 10 speak of every day, so they go by all the events.
-  If the longest streak or the best day is in a year that's left out, no outline or star is drawn.
+None.
 
 ## Rules that must always hold
 1. Every date of a year that's drawn has exactly one cell, under the right weekday, including leap days.
