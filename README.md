@@ -46,9 +46,9 @@ doesn't matter, and a link is judged by what it leads to. Any other file is refu
 are read, and left as it was. So is one that can't be read, which counts as a picture that can't be
 written. Terminals, pipes, /dev/null and /dev/stdout are simply written to.
 
-Nor will it print the picture or the summary into one of its inputs, under any name, as in
-`days a.csv >> a.csv`. That's refused before the inputs are read, and nothing is saved. It can't tell
-which file a pipe's events came from, and with `> a.csv` the shell has emptied the file already.
+A run that would print into one of its inputs, under any name, as `days a.csv >> a.csv` would, is
+refused before the inputs are read, and nothing is saved. The program can't tell which file a pipe's
+events came from, and with `> a.csv` the shell has emptied the file already.
 
     days: standard output is an input file
 
