@@ -1,16 +1,16 @@
-import ./clocks { LocalDays }
+import ./examples { series_of }
 import ./input
 
 // The standings of the first days of 2024, which began on a Monday. Totals are written as in the
 // events, with a dot for no data.
 fn judged(totals: Str, plan: Plan) -> Text {
   days = totals.words().list()
-  var rows = "time,amount\n"
+  var rows = ""
   for index, total in days {
     if total != "." { rows.add("2024-01-{(index + 1).zero_pad(2)},{total}\n") }
   }
 
-  standings = plan.judge(input.read_events(rows, LocalDays {}))
+  standings = plan.judge(series_of(rows))
   standings[..days.size].map(standing => standing.name).join(" ")
 }
 
@@ -52,7 +52,7 @@ test "holidays may overlap, come in any order and reach beyond the calendar" {
 }
 
 test "a holiday that's just outside the calendar excuses none of it" {
-  series = input.read_events("time,amount\n2024-06-01,0", LocalDays {})
+  series = series_of("2024-06-01,0")
   holidays = input.read_holidays("from,to\n2023-12-01,2023-12-31\n2025-01-01,2025-01-31")
   expect Plan { holidays }.judge(series) == List.filled(366, Standing.missed)
 }

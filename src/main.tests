@@ -1,6 +1,7 @@
 // These tests run the real main on a simulated machine.
 import file_details
 import server/scenarios { CommandResult, check_all_or_nothing, run_command, start_command }
+import ./examples { StartYear }
 import ./picture as reader
 
 const events = """
@@ -242,8 +243,7 @@ test "the legend gives each class's range, and explains the empty cells" with sc
 
 // An event of 1 on each of these days.
 fn daily(first: Str, days: Int) -> Text {
-  start = time.Date.parse(first) else panic("that's a date")
-  List.filled_by(days, day => "{start.plus_days(day) else panic("that's a date")},1\n").join("")
+  examples.rows_of(examples.repeated(time.Date.parse(first) else panic("that's a date"), days, 1))
 }
 
 test "the longest streak is outlined in both of its years, and others are threaded" with scenarios {
@@ -317,7 +317,6 @@ test "with nothing above zero, there's no streak and no record" with scenarios {
 type Around = Int where 0 <= it < 240  // half hours since midnight UTC on December 29
 type Tenths = Int where -10 <= it <= 30
 type Events = List<(Around, Tenths)> where 1 <= it.size <= 12
-type StartYear = Int where 1895 <= it <= 2105
 
 fn attribute(element: Str, name: Str) -> Str {
   (element.cut_text(" {name}=\"").1 else panic("it has no {name}")).cut('"').0

@@ -1,22 +1,19 @@
-import time { Date }
-import ./clocks { LocalDays }
-import ./goals { Goal, Holiday, Plan, Weekday, WeekdaysOff }
-import ./input
+import time
+import ./examples { DaysLater, SmallPlan, SmallTotal, StartYear, date, plus, series_of }
+import ./goals { Holiday, Plan }
 import ./picture
 import ./svg
 
 fn map_of(rows: Str, plan: Plan = Plan {}, since: time.Year = 0) -> HeatMap {
-  HeatMap(input.read_events("time,amount\n{rows}", LocalDays {}), :monday, 5, plan, since)
+  HeatMap(series_of(rows), :monday, 5, plan, since)
 }
-
-fn plus(day: Date, days: Int) -> Date { day.plus_days(days) else panic("that's a date") }
 
 test "a year of the largest totals adds up exactly" {
   (amount, total) = each(
     ("9223372036854.775807", "3,375,754,165,488,847.945362"),
     ("-9223372036854.775808", "-3,375,754,165,488,847.945728"),
   )
-  days = Date { year: 2024, month: 1, day: 1 }.through(Date { year: 2024, month: 12, day: 31 })
+  days = date(2024, 1, 1).through(date(2024, 12, 31))
   expect write(map_of(days.map(day => "{day},{amount}\n").join("")))
     .contains("\n2024: total {total}, ")
 }
@@ -95,24 +92,18 @@ table Gap  | days: Int {
   month    | 31
 }
 
-type SmallTotal = Int where -1 <= it <= 4
 type Sales = List<(Gap, SmallTotal)> where 1 <= it.size <= 16
-type StartYear = Int where 1995 <= it <= 2030
-type DaysLater = Int where 0 <= it <= 45
-type SmallGoal = Int where 1 <= it <= 3
-type SomeWeekdays = List<Weekday> where it.size <= 6
 
 test "the summary says what the picture shows" (
   start: (StartYear, DaysLater),
   sales: Sales,
-  goal: SmallGoal?,
-  off: SomeWeekdays,
+  plan: SmallPlan,
   closure: (DaysLater, DaysLater)?,
 ) {
-  var day = plus(Date { year: start.0, month: 11, day: 25 }, start.1), rows = ""
-  var plan = Plan { goal: goal.map(least => Goal(least)), weekdays_off: WeekdaysOff { days: off } }
+  var day = plus(date(start.0, 11, 25), start.1), rows = ""
+  var holidays = List<Holiday>()
   if closure is some((later, days)) {
-    plan.holidays.push(Holiday { from: plus(day, later), to: plus(day, later + days) })
+    holidays.push(Holiday { from: plus(day, later), to: plus(day, later + days) })
   }
 
   for (gap, amount) in sales {
@@ -120,17 +111,17 @@ test "the summary says what the picture shows" (
     rows.add("{day},{amount}\n")
   }
 
-  map = map_of(rows, plan)
-  expect write(map) == "{summary_from_picture(svg.draw(map, "Test"), goal else 1).join("\n")}\n"
+  map = map_of(rows, plan.to_plan(holidays))
+  expect write(map)
+    == "{summary_from_picture(svg.draw(map, "Test"), plan.goal else 1).join("\n")}\n"
 }
 
 test "with the first year left out, the span is the picture's, and the streaks and best day stay" (
   start: (StartYear, DaysLater),
   sales: Sales,
-  goal: SmallGoal?,
-  off: SomeWeekdays,
+  plan: SmallPlan,
 ) {
-  var day = plus(Date { year: start.0, month: 12, day: 1 }, start.1), rows = "{start.0}-11-30,2\n"
+  var day = plus(date(start.0, 12, 1), start.1), rows = "{start.0}-11-30,2\n"
   for (gap, amount) in sales {
     day = plus(day, gap.days)
     rows.add("{day},{amount}\n")
@@ -138,12 +129,11 @@ test "with the first year left out, the span is the picture's, and the streaks a
 
   if day.year == start.0 { rows.add("{start.0 + 1}-01-01,0\n") }
 
-  plan = Plan { goal: goal.map(least => Goal(least)), weekdays_off: WeekdaysOff { days: off } }
-  map = map_of(rows, plan, since: start.0 + 1)
-  var expected = summary_from_picture(svg.draw(map, "Test"), goal else 1)
+  map = map_of(rows, plan.to_plan(), since: start.0 + 1)
+  var expected = summary_from_picture(svg.draw(map, "Test"), plan.goal else 1)
 
   // The picture can't tell how far back the current streak goes.
-  whole = write(map_of(rows, plan))
+  whole = write(map_of(rows, plan.to_plan()))
   expected[2] = whole.lines()[2]
   expect write(map) == "{expected.join("\n")}\n"
   expect write(map).lines()[1..4] == whole.lines()[1..4]

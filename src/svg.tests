@@ -1,14 +1,9 @@
 // These tests draw some events, read the picture back and check what it tells a reader.
 import ./classes { ClassCount }
-import ./clocks { LocalDays }
+import ./examples { DaysLater, SmallPlan, SmallTotal, StartYear, date, plus, repeated }
 import ./goals { Holiday, Plan, Weekday, WeekdaysOff }
 import ./grid { WeekStart }
-import ./input
 import ./picture { Element, Group, Picture, Showing }
-
-fn date(year: Int, month: Int, day: Int) -> Date {
-  Date.of(year, month, day) else panic("that's a date")
-}
 
 fn drawn(
   events: [(Date, Int)],
@@ -17,8 +12,7 @@ fn drawn(
   plan: Plan = Plan {},
   since: time.Year = 0,
 ) -> Picture {
-  rows = events.map(((day, amount)) => "{day},{amount}\n").join("")
-  series = input.read_events("time,amount\n{rows}", LocalDays {})
+  series = examples.series_of(examples.rows_of(events))
   picture.read(draw(HeatMap(series, week_start, class_count, plan, since), "Test"))
 }
 
@@ -117,8 +111,6 @@ test "each month's outline encloses its own days and no others" {
     == List.filled_by(12, index => dates.filter(day => day.month == index + 1))
 }
 
-fn plus(day: Date, days: Int) -> Date { day.plus_days(days) else panic("that's a date") }
-
 // The dates that each outline or thread of this class marks, from the top band down.
 fn streaks_marked(page: Picture, class: Str) -> List<List<Date>> {
   page.all_of("year").flat_map(band => band.all_of(class)
@@ -210,10 +202,6 @@ fn expect_right_marks(
   expect page.labels().filter(label => not label.ends_with(")")) == labels
 }
 
-fn repeated(first: Date, days: Int, amount: Int) -> List<(Date, Int)> {
-  List.filled_by(days, day => (plus(first, day), amount))
-}
-
 test "a streak at New Year is marked on every one of its days, even if a year has just one" {
   // Its five days begin anywhere from December 26 to January 2. A longer one makes it a thread.
   streak = repeated(plus(date(2022, 12, 26), each(0..8)), 5, 1)
@@ -244,9 +232,7 @@ test "a streak can fill a year, or be the calendar's first or last day" {
 data Spell { days: SpellDays, total: SmallTotal? }
 
 type SpellDays = Int where 1 <= it <= 9
-type SmallTotal = Int where -1 <= it <= 4
 type Spells = List<Spell> where it.size <= 12
-type StartYear = Int where 1995 <= it <= 2030
 type DecemberDay = Int where 1 <= it <= 31
 
 fn events_from(start: Date, spells: Spells) -> List<(Date, Int)> {
@@ -268,30 +254,22 @@ test "the streaks, records and zeros that are marked match a simple model" (
   expect_right_marks(events_from(date(year, 12, day), spells), week_start)
 }
 
-type SmallGoal = Int where 1 <= it <= 3
-type SomeWeekdays = List<Weekday> where it.size <= 6
-type DaysLater = Int where 0 <= it <= 60
 type Breaks = List<(DaysLater, SpellDays)> where it.size <= 4
 
 test "with a goal and days off, what's marked matches the model too" (
   start: (StartYear, DecemberDay),
   spells: Spells,
-  goal: SmallGoal?,
-  off: SomeWeekdays,
+  plan: SmallPlan,
   breaks: Breaks,
   week_start: WeekStart,
 ) {
   first = date(start.0, 12, start.1)
-  plan = Plan {
-    goal: goal.map(least => goals.Goal(least)),
-    weekdays_off: WeekdaysOff { days: off },
-    holidays: breaks.map(((later, days)) => Holiday {
-      from: plus(first, later),
-      to: plus(first, later + days - 1),
-    }),
-  }
+  holidays = breaks.map(((later, days)) => Holiday {
+    from: plus(first, later),
+    to: plus(first, later + days - 1),
+  })
 
-  expect_right_marks(events_from(first, spells), week_start, plan)
+  expect_right_marks(events_from(first, spells), week_start, plan.to_plan(holidays))
 }
 
 test "a streak runs through a weekend at New Year, and only its met days earn it a thread" {
@@ -306,18 +284,12 @@ test "a streak runs through a weekend at New Year, and only its met days earn it
 test "with the first year left out, the marks still go by all the events" (
   start: (StartYear, DecemberDay),
   spells: Spells,
-  goal: SmallGoal?,
-  off: SomeWeekdays,
+  plan: SmallPlan,
   week_start: WeekStart,
 ) {
   year = start.0
   events = events_from(date(year, 12, start.1), spells) + [(date(year + 1, 6, 1), -1)]
-  plan = Plan {
-    goal: goal.map(least => goals.Goal(least)),
-    weekdays_off: WeekdaysOff { days: off },
-  }
-
-  expect_right_marks(events, week_start, plan, since: year + 1)
+  expect_right_marks(events, week_start, plan.to_plan(), since: year + 1)
 }
 
 test "a streak, a record, a zero or a holiday may end just before the first band, or just in it" {
