@@ -96,7 +96,7 @@ fn encloses(sides: [Line], point: Point) -> Bool {
 }
 
 // The dates whose cells have a thread behind their centers.
-pub fn Group.dates_along(self, thread: Element) -> List<Date> {
+fn Group.dates_along(self, thread: Element) -> List<Date> {
   lines = thread.lines()
   @all_of("day").filter_map(cell => {
     center = cell.center()
@@ -115,7 +115,7 @@ pub data Showing { date: Date, above: Bool, below: Bool }
 const cell_margin = 2
 
 // Lists the days beside whose squares a thread can be seen.
-pub fn Group.threads_showing(self) -> List<Showing> {
+fn Group.threads_showing(self) -> List<Showing> {
   lines = @all_of("streak").flat_map(thread => thread.lines())
   @all_of("day")
     .map(cell => Showing {
@@ -217,4 +217,38 @@ pub fn Picture.labels(self) -> List<Text> {
   @all_of("key")
     .flat_map(key => key.elements.filter(element => element.tag == "text"))
     .map(label => label.text)
+}
+
+// The elements of this class in the years' bands, from the top band down.
+pub fn Picture.in_bands(self, class: Str) -> List<Element> {
+  @all_of("year").flat_map(band => band.all_of(class))
+}
+
+// The dates inside each band's outline of the longest streak.
+pub fn Picture.outlined(self) -> List<List<Date>> {
+  @all_of("year").flat_map(band => band.all_of("longest").map(path => band.dates_inside(path)))
+}
+
+// The dates along each thread.
+pub fn Picture.threaded(self) -> List<List<Date>> {
+  @all_of("year").flat_map(band => band.all_of("streak").map(path => band.dates_along(path)))
+}
+
+pub fn Picture.threads_showing(self) -> List<Showing> {
+  @all_of("year").flat_map(band => band.threads_showing())
+}
+
+// The dates that have a ring, a diamond or a star, by that mark's class.
+pub fn Picture.marked(self, class: Str) -> List<Date> {
+  @all_of("year").flat_map(band => band.all_of(class).map(mark => band.date_under(mark)))
+}
+
+// The dates that have the dot of an excused day.
+pub fn Picture.dotted(self) -> List<Date> {
+  @all_of("year").flat_map(band => band.all_of("excused").map(dot => band.date_around(dot)))
+}
+
+// The dates whose tooltips say that they're days off.
+pub fn Picture.called_days_off(self) -> List<Date> {
+  @in_bands("day").filter(cell => cell.text.ends_with(" (day off)")).map(cell => cell.date())
 }

@@ -1,9 +1,10 @@
 // These tests draw some events, read the picture back and check what it tells a reader.
 import ./classes { ClassCount }
 import ./examples { DaysLater, SmallPlan, SmallTotal, StartYear, date, plus, repeated }
-import ./goals { Holiday, Plan, Weekday, WeekdaysOff }
+import ./goals { Holiday, Plan, WeekdaysOff }
 import ./grid { WeekStart }
-import ./picture { Element, Group, Picture, Showing }
+import ./marks_model
+import ./picture { Element, Picture }
 
 fn drawn(
   events: [(Date, Int)],
@@ -111,95 +112,24 @@ test "each month's outline encloses its own days and no others" {
     == List.filled_by(12, index => dates.filter(day => day.month == index + 1))
 }
 
-// The dates that each outline or thread of this class marks, from the top band down.
-fn streaks_marked(page: Picture, class: Str) -> List<List<Date>> {
-  page.all_of("year").flat_map(band => band.all_of(class)
-    .map(path => if class == "longest" { band.dates_inside(path) } else { band.dates_along(path) }))
-}
-
-fn dates_marked(page: Picture, class: Str) -> List<Date> {
-  page.all_of("year").flat_map(band => band.all_of(class).map(mark => band.date_under(mark)))
-}
-
-fn split_by_year(dates: [Date]) -> List<List<Date>> {
-  dates.chunks_by(day => day.year).map(part => copy part)
-}
-
-// Every date from a run's first to its last.
-fn filled_in(run: [Date]) -> List<Date> {
-  if run.is_empty() { [] } else { run[0].through(run[run.size - 1]) }
-}
-
-fn shown(dates: [Date], since: time.Year) -> List<Date> { dates.filter(day => day.year >= since) }
-
-fn is_off(plan: Plan, day: Date) -> Bool {
-  plan.weekdays_off.days.has(Weekday.all[day.weekday() - 1])
-    or plan.holidays.any(holiday => holiday.from <= day and day <= holiday.to)
-}
-
-// The model reads the rules straight off the events, which are in order and have one date each.
-// A run lists its met days. Runs and records go by all the events, whichever years are shown.
+// Draws the events, and compares each kind of mark with the model's.
 fn expect_right_marks(
   events: [(Date, Int)],
   week_start: WeekStart,
   plan: Plan = Plan {},
   since: time.Year = 0,
 ) {
-  var runs = List<List<Date>>(), records = List<(Date, Int)>()
-  for index, (day, amount) in events {
-    if amount <= 0 { continue }
-    if events[..index].all(earlier => earlier.1 < amount) { records.push((day, amount)) }
-    if plan.goal is some(goal) and Amount(amount) < goal { continue }
-
-    goes_on = runs.last()?.last() is some(before)
-      and before.through(day).all(other => other == before or other == day or is_off(plan, other))
-    if not goes_on { runs.push([]) }
-    runs[runs.size - 1].push(day)
-  }
-
-  longest = runs.first_where(run => runs.all(other => other.size <= run.size)) else []
-  others = runs.filter(run => run.size >= 5 and run != longest)
-  best = records.pop()
-  zeros = shown(events.filter(event => event.1 == 0).map(event => event.0), since)
-  threads = others.flat_map(run => split_by_year(shown(filled_in(run), since)))
-  diamonds = shown(records.map(record => record.0), since)
-
+  expected = marks_model.marks_for(events, plan, since)
   page = drawn(events, week_start, plan: plan, since: since)
-  expect streaks_marked(page, "longest") == split_by_year(shown(filled_in(longest), since))
-  expect streaks_marked(page, "streak") == threads
-  expect dates_marked(page, "record") == diamonds
-  expect dates_marked(page, "best") == if best is some((day, _)) { shown([day], since) } else { [] }
-  expect dates_marked(page, "zero") == zeros
-
-  // Red shows beside every day of a thread: above all but its first, and below all but its last.
-  expect page.all_of("year").flat_map(band => band.threads_showing())
-    == others.flat_map(run => shown(filled_in(run), since)
-      .map(day => Showing { date: day, above: day != run[0], below: day != run[run.size - 1] }))
-
-  met = runs.flat_map(run => run)
-  calendar = date(events[0].0.year, 1, 1).through(date(events[events.size - 1].0.year, 12, 31))
-  excused = shown(calendar, since).filter(day => is_off(plan, day) and not met.has(day))
-  bands = page.all_of("year")
-  expect bands.flat_map(band => band.all_of("excused").map(dot => band.date_around(dot))) == excused
-  expect bands
-      .flat_map(band => band.all_of("day"))
-      .filter(cell => cell.text.ends_with(" (day off)"))
-      .map(cell => cell.date())
-    == excused
-
-  var labels: List<Text> = ["No data"]
-  if not zeros.is_empty() { labels.push("Zero") }
-  if not excused.is_empty() { labels.push("Excused day off") }
-  if not diamonds.is_empty() { labels.push("Record at the time") }
-  if best is some((day, amount)) { labels.push("Best day: {amount} on {day}") }
-  if plan.goal is some(goal) { labels.push("Goal: {goal.to_int(:down)} a day") }
-  if not threads.is_empty() { labels.push("Streak of 5 days or more") }
-  if longest.first() is some(first) {
-    days = if longest.size == 1 { "1 day" } else { "{longest.size} days" }
-    labels.push("Longest streak: {days}, {first} to {longest[longest.size - 1]}")
-  }
-
-  expect page.labels().filter(label => not label.ends_with(")")) == labels
+  expect page.outlined() == expected.outlines
+  expect page.threaded() == expected.threads
+  expect page.threads_showing() == expected.threads_showing
+  expect page.marked("record") == expected.diamonds
+  expect page.marked("best") == expected.stars
+  expect page.marked("zero") == expected.rings
+  expect page.dotted() == expected.dots
+  expect page.called_days_off() == expected.dots
+  expect page.labels().filter(label => not label.ends_with(")")) == expected.legend
 }
 
 test "a streak at New Year is marked on every one of its days, even if a year has just one" {
