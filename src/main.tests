@@ -2,7 +2,7 @@
 import file_details
 import server/scenarios { CommandResult, check_all_or_nothing, run_command, start_command }
 import ./examples { StartYear }
-import ./picture as reader
+import ./picture { Picture }
 
 const events = """
   time,amount
@@ -18,18 +18,26 @@ fn with_tool(scene: fn()) {
   scenarios.run(main, autostart: false, files: [("events", events), ("berlin", berlin)], scene)
 }
 
+fn printed_picture(arguments: Str, input: Str = "") -> Picture {
+  picture.read(run_command(arguments, input: input).stdout)
+}
+
+fn saved_picture(path: Str) -> Picture {
+  picture.read(scenarios.read_file(path) else panic("it was saved"))
+}
+
 fn refused(exit_code: u8, message: Str) -> CommandResult {
   CommandResult { exit_code, stderr: "days: {message}\n" }
 }
 
 test "the clock table and the day's start decide the totals" with scenarios {
   with_tool(() => {
-    in_utc = run_command("events").stdout
-    expect in_utc.contains("Wed 2024-02-28: 5<") and in_utc.contains("Sun 2024-06-30: 40<")
-    local = run_command("events --clocks berlin").stdout
-    expect local.contains("Thu 2024-02-29: 7.5<") and local.contains("Mon 2024-07-01: 40<")
-    expect local.contains("Wed 2024-02-28: no data<") and local.contains("Fri 2024-03-01: 0<")
-    expect run_command("events --clocks berlin --day-start 1").stdout == in_utc
+    in_utc = printed_picture("events").tips()
+    expect in_utc.has("Wed 2024-02-28: 5") and in_utc.has("Sun 2024-06-30: 40")
+    local = printed_picture("events --clocks berlin").tips()
+    expect local.has("Thu 2024-02-29: 7.5") and local.has("Mon 2024-07-01: 40")
+    expect local.has("Wed 2024-02-28: no data") and local.has("Fri 2024-03-01: 0")
+    expect run_command("events --clocks berlin --day-start 1") == run_command("events")
   })
 }
 
@@ -58,17 +66,17 @@ test "it reads files that use every part of their formats" with scenarios {
     """
   files = [("events", event_rows), ("clocks", clock_rows[..])]
   scenarios.run(main, autostart: false, files: files.map(x => (x.0, x.1.bytes)), () => {
-    picture = run_command("events --clocks clocks --day-start 4").stdout
-    expect picture.count(": no data<") == 364
-    expect picture.contains("Sun 2024-06-30: 1,500.499999<")
-    expect picture.contains("Mon 2024-07-01: 9,223,372,036,854.775807<")
+    tips = printed_picture("events --clocks clocks --day-start 4").tips()
+    expect tips.count(tip => tip.ends_with(": no data")) == 364
+    expect tips.has("Sun 2024-06-30: 1,500.499999")
+    expect tips.has("Mon 2024-07-01: 9,223,372,036,854.775807")
   })
 }
 
 test "a title can't add markup" with scenarios {
   with_tool(() => {
-    picture = run_command("events --title '<b>R&D'").stdout
-    expect picture.contains("&lt;b&gt;R&amp;D") and not picture.contains("<b>")
+    source = run_command("events --title '<b>R&D'").stdout
+    expect source.contains("&lt;b&gt;R&amp;D") and not source.contains("<b>")
   })
 }
 
@@ -225,19 +233,18 @@ test "a reader that goes away ends the tool with 141" with scenarios {
 
 test "each month has a stepped outline" with scenarios {
   with_tool(() => {
-    picture = run_command("events").stdout
-    expect picture.count(`class="month"`) == 12
+    outlines = printed_picture("events").paths("month")
+    expect outlines.size == 12
 
     // February 2024 runs from a Thursday in the fifth week to a Thursday in the ninth.
-    expect picture.contains(`d="M72 54L90 54L90 0L162 0L162 72L144 72L144 126L72 126Z"`)
+    expect outlines[1] == "M72 54L90 54L90 0L162 0L162 72L144 72L144 126L72 126Z"
   })
 }
 
 test "the legend gives each class's range, and explains the empty cells" with scenarios {
   with_tool(() => {
-    picture = run_command("events --classes 2").stdout
-    expect picture.contains(">0 to 5 (3 days)<") and picture.contains(">40 (1 day)<")
-    expect picture.contains(">No data<") and picture.contains(">Zero<")
+    expect printed_picture("events --classes 2").labels().first_items(4)
+      == ["0 to 5 (3 days)", "40 (1 day)", "No data", "Zero"]
   })
 }
 
@@ -249,10 +256,10 @@ fn daily(first: Str, days: Int) -> Text {
 test "the longest streak is outlined in both of its years, and others are threaded" with scenarios {
   input = "time,amount\n{daily("2023-12-28", 8)}{daily("2024-01-12", 5)}{daily("2024-02-01", 4)}"
   with_tool(() => {
-    picture = run_command("", input: input).stdout
-    expect picture.contains("Longest streak: 8 days, 2023-12-28 to 2024-01-04")
-    expect paths(picture, "longest") == ["M936 54L954 54L954 126L936 126Z", "M0 0L18 0L18 72L0 72Z"]
-    expect paths(picture, "streak") == ["M27 81V126M45 0V27"]
+    page = printed_picture("", input)
+    expect page.labels().has("Longest streak: 8 days, 2023-12-28 to 2024-01-04")
+    expect page.paths("longest") == ["M936 54L954 54L954 126L936 126Z", "M0 0L18 0L18 72L0 72Z"]
+    expect page.paths("streak") == ["M27 81V126M45 0V27"]
   })
 }
 
@@ -280,49 +287,32 @@ test "a thread that ends on January 1 shows above that day, and below December 3
     expect_summary("-o b.svg", input, expected)
 
     // December 31's square ends at 124, and January 1's begins at 2.
-    picture = scenarios.read_file("b.svg") else panic("it was saved")
-    expect paths(picture, "streak") == ["M945 63V126", "M9 0V9"]
-    expect paths(run_command("--since 2024", input: input).stdout, "streak") == ["M9 0V9"]
+    expect saved_picture("b.svg").paths("streak") == ["M945 63V126", "M9 0V9"]
+    expect printed_picture("--since 2024", input).paths("streak") == ["M9 0V9"]
   })
-}
-
-// The `d` of each path of this class in the years' bands, which follow the legend.
-fn paths(picture: Str, class: Str) -> List<Text> {
-  bands = picture.cut_text(`<g class="year"`).1 else panic("there's a year")
-  bands.replace("'", "\"")
-    .lines()
-    .filter_map(
-      line => line.cut_text("<path class=\"{class}\" d=\"").1.map(rest => Text(rest.cut('"').0))
-    )
 }
 
 test "records get diamonds, and the one that stands gets a star" with scenarios {
   input = "time,amount\n2024-01-01,3\n2024-01-02,3\n2024-01-03,1200.5\n2024-01-04,1200.5"
   with_tool(() => {
-    picture = run_command("", input: input).stdout
-    expect picture.contains("Best day: 1,200.5 on 2024-01-03")
-    expect paths(picture, "record").map(path => Text(path.cut('l').0)) == ["M9 5"]
-    expect paths(picture, "best").map(path => Text(path.cut('l').0)) == ["M9 38"]
+    page = printed_picture("", input)
+    expect page.labels().has("Best day: 1,200.5 on 2024-01-03")
+    expect page.paths("record").map(path => Text(path.cut('l').0)) == ["M9 5"]
+    expect page.paths("best").map(path => Text(path.cut('l').0)) == ["M9 38"]
   })
 }
 
 test "with nothing above zero, there's no streak and no record" with scenarios {
   with_tool(() => {
-    picture = run_command("", input: "time,amount\n2024-01-01,0\n2024-01-02,-3").stdout
-    expect picture.contains("Tue 2024-01-02: -3<")
-    expect not picture.contains("Longest streak") and not picture.contains("Best day")
+    page = printed_picture("", "time,amount\n2024-01-01,0\n2024-01-02,-3")
+    expect page.tips().has("Tue 2024-01-02: -3")
+    expect page.labels() == ["-3 (1 day)", "0 (1 day)", "No data", "Zero"]
   })
 }
 
 type Around = Int where 0 <= it < 240  // half hours since midnight UTC on December 29
 type Tenths = Int where -10 <= it <= 30
 type Events = List<(Around, Tenths)> where 1 <= it.size <= 12
-
-fn attribute(element: Str, name: Str) -> Str {
-  (element.cut_text(" {name}=\"").1 else panic("it has no {name}")).cut('"').0
-}
-
-fn number(text: Str) -> Int { text.to_int() else panic("{text} isn't a number") }
 
 // The model walks through the calendar a day at a time, with its own month lengths and weekdays.
 test "the drawn cells match a simple model" (
@@ -349,37 +339,33 @@ test "the drawn cells match a simple model" (
 
   scenarios.run(main, autostart: false, files: [("clocks", clock_table)], () => {
     options = "--clocks clocks --day-start {start_hour} --week-start {week_start.name} --classes 3"
-    bands = run_command(options, input: input).stdout
-      .split_text(`<g class="year"`)
-      .map(part => Text(part))
-    expect bands.size == 3
+    bands = printed_picture(options, input).all_of("year")
+    expect bands.size == 2
 
     var names = copy ["Mon", "Tue", "Wed", "Thu", "Fri", "Sat", "Sun"][..]
     if week_start is :sunday { names = ["Sun", "Mon", "Tue", "Wed", "Thu", "Fri", "Sat"] }
     var colors = List<(Int, Text)>()
     for band_year in year..=year + 1 {
-      lines = bands[1 + band_year - year].lines()
-      expect lines
-          .filter(line => line.contains("'weekday'"))
-          .map(line => Text(line.last_bytes(10).first_bytes(3)))
-        == names.map(name => Text(name))
+      band = bands[band_year - year]
+      expect band.all_of("weekday").map(label => label.text) == names.map(name => Text(name))
+      ringed = band.all_of("zero").map(ring => "{band.date_under(ring)}")
 
       // January 1 of the year 1 was a Monday.
       past = band_year - 1
       var slot = (past + past / 4 - past / 100 + past / 400 + Int(week_start is :sunday)) % 7
       is_leap = band_year % 4 == 0 and (band_year % 100 != 0 or band_year % 400 == 0)
-      var cells = lines.filter(line => line.starts_with("<rect")).reversed()
+      var cells = band.elements.filter(element => element.tag == "rect").reversed()
       for month, length in [31, 28 + Int(is_leap), 31, 30, 31, 30, 31, 31, 30, 31, 30, 31] {
         for day in 1..=length {
           cell = cells.pop() else panic("a date has no cell")
           date = "{band_year}-{(month + 1).zero_pad(2)}-{day.zero_pad(2)}"
           total = sums.get(date).map(tenths => "{F64(tenths) / 10}") else "no data"
-          expect cell.contains("<title>{names[slot % 7]} {date}: {total}</title>")
-          expect number(attribute(cell, "x")) == slot / 7 * 18 + 2
-          expect number(attribute(cell, "y")) == slot % 7 * 18 + 2
-          expect (attribute(cell, "fill") == "#ffffff") == (total == "no data")
-          expect cell.contains("'zero'") == (total == "0")
-          if sums.get(date) is some(tenths) { colors.push((tenths, attribute(cell, "fill"))) }
+          expect cell.text == "{names[slot % 7]} {date}: {total}"
+          expect cell.start().x - cell.origin.x == slot / 7 * 18 + 2
+          expect cell.start().y - cell.origin.y == slot % 7 * 18 + 2
+          expect (cell.get("fill") == "#ffffff") == (total == "no data")
+          expect ringed.has(date) == (total == "0")
+          if sums.get(date) is some(tenths) { colors.push((tenths, cell.get("fill"))) }
           slot += 1
         }
       }
@@ -397,9 +383,9 @@ test "a goal is written as an amount in the events is, and the legend gives it" 
   with_tool(() => {
     input = "time,amount\n2024-01-01,1499.999999\n2024-01-02,1500\n2024-01-03,2000"
     goal = each("1500", "1.5e3", "+1500.", "01500.0000000")
-    picture = run_command("--goal {goal}", input: input).stdout
-    expect picture.contains(">Goal: 1,500 a day<")
-    expect picture.contains(">Longest streak: 2 days, 2024-01-02 to 2024-01-03<")
+    labels = printed_picture("--goal {goal}", input).labels()
+    expect labels.has("Goal: 1,500 a day")
+    expect labels.has("Longest streak: 2 days, 2024-01-02 to 2024-01-03")
   })
 }
 
@@ -459,8 +445,9 @@ test "weekdays off come in any order, and may repeat" with scenarios {
   with_tool(() => {
     input = "time,amount\n2024-01-05,1\n2024-01-08,1"
     off = each("sat,sun", "sun,sat,sun", "sat,sat,sat,sat,sat,sat,sun", "sun,sat,fri,thu,wed,tue")
-    expect run_command("--off {off}", input: input).stdout
-      .contains(">Longest streak: 2 days, 2024-01-05 to 2024-01-08<")
+    expect printed_picture("--off {off}", input)
+      .labels()
+      .has("Longest streak: 2 days, 2024-01-05 to 2024-01-08")
   })
 }
 
@@ -515,19 +502,16 @@ const december_sales = """
 
 test "a streak is outlined through the holidays and across New Year" with scenarios {
   scenarios.run(main, autostart: false, files: [("h.csv", closures)], () => {
-    drawing = run_command("--off sun,sat,sun --holidays h.csv", input: december_sales).stdout
-    outlined = reader.read(drawing).all_of("year").map(band => {
-      [outline] = band.all_of("longest") else panic("a band has one outline")
-      dates = band.dates_inside(outline)
-      "{dates.size} from {dates[0]} to {dates[dates.size - 1]}"
-    })
+    page = printed_picture("--off sun,sat,sun --holidays h.csv", december_sales)
+    expect page.outlined().map(dates => "{dates.size} from {dates[0]} to {dates[dates.size - 1]}")
+      == ["13 from 2024-12-19 to 2024-12-31", "3 from 2025-01-01 to 2025-01-03"]
+    expect page.labels().has("Longest streak: 6 days, 2024-12-19 to 2025-01-03")
 
-    expect outlined == ["13 from 2024-12-19 to 2024-12-31", "3 from 2025-01-01 to 2025-01-03"]
-    expect drawing.contains(">Longest streak: 6 days, 2024-12-19 to 2025-01-03<")
-    expect drawing.contains(">Sat 2024-12-21: 6<")
-    expect drawing.contains(">Fri 2024-12-27: -2 (day off)<")
-    expect drawing.contains(">Sat 2025-01-04: 0 (day off)<")
-    expect drawing.contains(">Sun 2025-06-01: no data (day off)<")
+    tips = page.tips()
+    expect tips.has("Sat 2024-12-21: 6")
+    expect tips.has("Fri 2024-12-27: -2 (day off)")
+    expect tips.has("Sat 2025-01-04: 0 (day off)")
+    expect tips.has("Sun 2025-06-01: no data (day off)")
   })
 }
 
@@ -750,8 +734,9 @@ test "just the days that are given are off, however they're split among options 
       expect ended == all_days_off
     } else {
       expect ended.exit_code == 0
+      tips = picture.read(ended.stdout).tips()
       for day in 1..=31 {
-        expect ended.stdout.contains("2024-01-{day.zero_pad(2)}: no data (day off)<")
+        expect tips[day - 1].ends_with("2024-01-{day.zero_pad(2)}: no data (day off)")
           == (weekdays.has((day - 1) % 7) or holidays.has(day))
       }
     }
@@ -863,10 +848,6 @@ const growing_sales = """
   2025-01-03,510
   """
 
-fn band_names(drawing: Str) -> List<Text> {
-  reader.read(drawing).all_of("year").flat_map(band => band.all_of("year-name")).map(x => x.text)
-}
-
 test "--since leaves out the earlier bands, keeps an empty one, and adds none" with scenarios {
   (since, expected) = each(
     (2019, "2021 2022 2023 2024 2025"),
@@ -875,8 +856,7 @@ test "--since leaves out the earlier bands, keeps an empty one, and adds none" w
     (2025, "2025"),
   )
   with_tool(() => {
-    expect band_names(run_command("--since {since}", input: growing_sales).stdout).join(" ")
-      == expected
+    expect printed_picture("--since {since}", growing_sales).band_names().join(" ") == expected
   })
 }
 
@@ -893,9 +873,8 @@ test "--since takes a whole number from 0 to 9999, and nothing else" with scenar
   with_tool(() => {
     ended = run_command("events --since {each("-1", "10000", "2024-03-01", "2024.0", "x", "''")}")
     expect ended.exit_code == 2 and ended.stdout == "" and ended.stderr.contains("--since")
-    expect band_names(
-      run_command("--since 9999", input: "time,amount\n9998-01-01,1\n9999-12-31,0").stdout
-    ) == ["9999"]
+    expect printed_picture("--since 9999", "time,amount\n9998-01-01,1\n9999-12-31,0").band_names()
+      == ["9999"]
   })
 }
 
@@ -904,7 +883,7 @@ test "with no events in that year or later, nothing is printed or saved" with sc
     input = "time,amount\n2025-06-01,3\n2026-01-01T03:59,4\n"
     expect run_command("--since 2026 --day-start 4", input: input)
       == refused(1, "standard input: there are no events in 2026 or later")
-    expect band_names(run_command("--since 2026 --day-start 3", input: input).stdout) == ["2026"]
+    expect printed_picture("--since 2026 --day-start 3", input).band_names() == ["2026"]
 
     expect run_command("events --since 2025 --summary -o map.svg")
       == refused(1, "events: there are no events in 2025 or later")
@@ -929,9 +908,9 @@ test "the rows of a year that's left out are still checked, and count toward the
 test "a day isn't a record just because a better one is left out" with scenarios {
   input = "time,amount\n2022-05-01,90\n{daily("2022-06-01", 3)}2024-01-01,5\n2024-01-02,8"
   with_tool(() => {
-    picture = run_command("--since 2024", input: input).stdout
-    expect paths(picture, each("record", "best", "longest")).is_empty()
-    expect reader.read(picture).labels() == [
+    page = printed_picture("--since 2024", input)
+    expect page.paths(each("record", "best", "longest")).is_empty()
+    expect page.labels() == [
       "5 (1 day)",
       "8 (1 day)",
       "No data",
@@ -987,10 +966,9 @@ test "an empty first band is drawn, but has no lines in the summary" with scenar
   scenarios.run(main, autostart: false, files: files.map(y => (y.0, y.1.bytes)), () => {
     options = "--since 2023 --classes 2 --goal 505 --off sat,sun --holidays h.csv -o recent.svg"
     expect_summary("sales.csv {options}", "", expected)
-    picture = scenarios.read_file("recent.svg") else panic("it was saved")
-    expect band_names(picture) == ["2023", "2024", "2025"]
-    expect reader.read(picture).labels().first_items(3)
-      == ["500 to 520 (3 days)", "900 to 950 (2 days)", "No data"]
+    page = saved_picture("recent.svg")
+    expect page.band_names() == ["2023", "2024", "2025"]
+    expect page.labels().first_items(3) == ["500 to 520 (3 days)", "900 to 950 (2 days)", "No data"]
   })
 }
 

@@ -12,7 +12,7 @@ pub data Group { class: Text, elements: List<Element> }
 
 pub data Picture { width: Int, height: Int, groups: List<Group> }
 
-pub fn number(text: Str) -> Int { text.to_int() else panic("{text} isn't a number") }
+fn number(text: Str) -> Int { text.to_int() else panic("{text} isn't a number") }
 
 fn pair(text: Str) -> Point {
   (x, some(y)) = text.cut(' ') else panic("{text} isn't a pair")
@@ -222,6 +222,16 @@ pub fn Picture.labels(self) -> List<Text> {
 // The elements of this class in the years' bands, from the top band down.
 pub fn Picture.in_bands(self, class: Str) -> List<Element> {
   @all_of("year").flat_map(band => band.all_of(class))
+}
+
+pub fn Picture.band_names(self) -> List<Text> { @in_bands("year-name").map(name => name.text) }
+
+// Each cell's tooltip, such as "Thu 2024-02-29: 12.5".
+pub fn Picture.tips(self) -> List<Text> { @in_bands("day").map(cell => cell.text) }
+
+// The `d` of each path of this class in the bands.
+pub fn Picture.paths(self, class: Str) -> List<Text> {
+  @in_bands(class).map(path => Text(path.get("d")))
 }
 
 // The dates inside each band's outline of the longest streak.

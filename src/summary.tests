@@ -53,7 +53,7 @@ fn line_from_tips(name: Str, span: [Tip], goal: Int) -> Text {
 // The model writes the summary as a reader of the picture would, from its tooltips and legend.
 fn summary_from_picture(drawing: Str, goal: Int) -> List<Text> {
   page = picture.read(drawing)
-  tips = page.all_of("year").flat_map(band => band.all_of("day").map(cell => read_tip(cell.text)))
+  tips = page.tips().map(tip => read_tip(tip))
   dates = tips.filter(tip => tip.total is not none).map(tip => tip.date)
   (first, last) = (dates[0], dates[dates.size - 1])
   span = tips.filter(tip => first <= tip.date and tip.date <= last)
