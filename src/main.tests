@@ -4,7 +4,7 @@ import server/scenarios { CommandResult, check_all_or_nothing, run_command, star
 import ./examples { StartYear }
 import ./picture { Picture }
 
-const events = """
+pub const events = """
   time,amount
   2024-02-28T23:30Z,5
   2024-02-29T12:00Z,2.5
@@ -14,20 +14,58 @@ const events = """
 
 const berlin = "from,offset\n2024-01-01T00:00Z,+01:00\n2024-03-31T01:00Z,+02:00\n"
 
-fn with_tool(scene: fn()) {
-  scenarios.run(main, autostart: false, files: [("events", events), ("berlin", berlin)], scene)
+pub const closures = """
+  name,From,To
+  New Year,2025-01-01,
+  Closed,2024-12-24,2024-12-31
+  Christmas,2024-12-25,2024-12-26
+  Long ago,1800-01-01,1800-01-02
+  """
+
+pub const december_sales = """
+  time,amount
+  2024-12-17,4
+  2024-12-19,1
+  2024-12-20,2
+  2024-12-21,6
+  2024-12-23,3
+  2024-12-27,-2
+  2025-01-02,6
+  2025-01-03,1
+  2025-01-04,0
+  """
+
+// An event of 1 on each of these days.
+pub fn daily(first: Str, days: Int) -> Text {
+  examples.rows_of(examples.repeated(time.Date.parse(first) else panic("that's a date"), days, 1))
 }
 
-fn printed_picture(arguments: Str, input: Str = "") -> Picture {
+// Runs the scene on a machine that has just these files, each a name and its text.
+pub fn with_files(files: [(Str, Str)], scene: fn()) {
+  scenarios.run(main, autostart: false, files: files.map(file => (file.0, file.1.bytes)), scene)
+}
+
+pub fn with_tool(scene: fn()) { with_files([("events", events), ("berlin", berlin)], scene) }
+
+pub fn printed_picture(arguments: Str, input: Str = "") -> Picture {
   picture.read(run_command(arguments, input: input).stdout)
 }
 
-fn saved_picture(path: Str) -> Picture {
+pub fn saved_picture(path: Str) -> Picture {
   picture.read(scenarios.read_file(path) else panic("it was saved"))
 }
 
-fn refused(exit_code: u8, message: Str) -> CommandResult {
+pub fn expect_summary(options: Str, input: Str, expected: Str) {
+  expect run_command("{options} --summary", input: input)
+    == CommandResult { stdout: "{expected}\n" }
+}
+
+pub fn refused(exit_code: u8, message: Str) -> CommandResult {
   CommandResult { exit_code, stderr: "days: {message}\n" }
+}
+
+pub fn too_wide(name: Str, ends: Str) -> CommandResult {
+  refused(1, "{name}: the events span more than 100 calendar years, {ends}")
 }
 
 test "the clock table and the day's start decide the totals" with scenarios {
@@ -64,8 +102,7 @@ test "it reads files that use every part of their formats" with scenarios {
     20240701T075960.5Z,-0.000001,
     "2024-07-01T10:00:00,123456789+02:00[Europe/Berlin]",9223372036854.775807,Größe
     """
-  files = [("events", event_rows), ("clocks", clock_rows[..])]
-  scenarios.run(main, autostart: false, files: files.map(x => (x.0, x.1.bytes)), () => {
+  with_files([("events", event_rows), ("clocks", clock_rows)], () => {
     tips = printed_picture("events --clocks clocks --day-start 4").tips()
     expect tips.count(tip => tip.ends_with(": no data")) == 364
     expect tips.has("Sun 2024-06-30: 1,500.499999")
@@ -192,10 +229,6 @@ test "a file that can't be read is left alone, unless it's empty" with scenarios
   })
 }
 
-fn too_wide(name: Str, ends: Str) -> CommandResult {
-  refused(1, "{name}: the events span more than 100 calendar years, {ends}")
-}
-
 test "a stray year is refused with its line, and nothing is saved" with scenarios {
   with_tool(() => {
     rows = "time,amount\n2024-02-29,3\n0224-03-01,1\n2024-03-02,5\n2024-03-02,2\n"
@@ -246,11 +279,6 @@ test "the legend gives each class's range, and explains the empty cells" with sc
     expect printed_picture("events --classes 2").labels().first_items(4)
       == ["0 to 5 (3 days)", "40 (1 day)", "No data", "Zero"]
   })
-}
-
-// An event of 1 on each of these days.
-fn daily(first: Str, days: Int) -> Text {
-  examples.rows_of(examples.repeated(time.Date.parse(first) else panic("that's a date"), days, 1))
 }
 
 test "the longest streak is outlined in both of its years, and others are threaded" with scenarios {
@@ -337,7 +365,7 @@ test "the drawn cells match a simple model" (
     sums.get_or_insert(dates[local / 48], 0) += tenths
   }
 
-  scenarios.run(main, autostart: false, files: [("clocks", clock_table)], () => {
+  with_files([("clocks", clock_table)], () => {
     options = "--clocks clocks --day-start {start_hour} --week-start {week_start.name} --classes 3"
     bands = printed_picture(options, input).all_of("year")
     expect bands.size == 2
@@ -479,29 +507,8 @@ test "the dot's style and key are only in a picture that has an excused day" wit
   })
 }
 
-const closures = """
-  name,From,To
-  New Year,2025-01-01,
-  Closed,2024-12-24,2024-12-31
-  Christmas,2024-12-25,2024-12-26
-  Long ago,1800-01-01,1800-01-02
-  """
-
-const december_sales = """
-  time,amount
-  2024-12-17,4
-  2024-12-19,1
-  2024-12-20,2
-  2024-12-21,6
-  2024-12-23,3
-  2024-12-27,-2
-  2025-01-02,6
-  2025-01-03,1
-  2025-01-04,0
-  """
-
 test "a streak is outlined through the holidays and across New Year" with scenarios {
-  scenarios.run(main, autostart: false, files: [("h.csv", closures)], () => {
+  with_files([("h.csv", closures)], () => {
     page = printed_picture("--off sun,sat,sun --holidays h.csv", december_sales)
     expect page.outlined().map(dates => "{dates.size} from {dates[0]} to {dates[dates.size - 1]}")
       == ["13 from 2024-12-19 to 2024-12-31", "3 from 2025-01-01 to 2025-01-03"]
@@ -603,11 +610,6 @@ test "the summary gives the span, the streaks and the best day" with scenarios {
 
       """)
   })
-}
-
-fn expect_summary(options: Str, input: Str, expected: Str) {
-  expect run_command("{options} --summary", input: input)
-    == CommandResult { stdout: "{expected}\n" }
 }
 
 test "a shop's summary counts its weekend as excused" with scenarios {
@@ -962,8 +964,7 @@ test "an empty first band is drawn, but has no lines in the summary" with scenar
     2025-01: total 1,460, met 2, missed 0, excused 1
     2025: total 1,460, met 2, missed 0, excused 1
     """
-  files = [("sales.csv", growing_sales), ("h.csv", "from,to\n2025-01-01,\n")]
-  scenarios.run(main, autostart: false, files: files.map(y => (y.0, y.1.bytes)), () => {
+  with_files([("sales.csv", growing_sales), ("h.csv", "from,to\n2025-01-01,\n")], () => {
     options = "--since 2023 --classes 2 --goal 505 --off sat,sun --holidays h.csv -o recent.svg"
     expect_summary("sales.csv {options}", "", expected)
     page = saved_picture("recent.svg")
