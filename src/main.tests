@@ -1,4 +1,5 @@
-// These tests run the real main on a simulated machine.
+// The command's tests run the real main on a simulated machine. Each subject has a file in
+// command/. This one has what they share, and then the tests of the command line as a whole.
 import server/scenarios { CommandResult, run_command }
 import ./examples
 import ./picture { Picture }
@@ -44,6 +45,7 @@ pub fn with_files(files: [(Str, Str)], scene: fn()) {
   scenarios.run(main, autostart: false, files: files.map(file => (file.0, file.1.bytes)), scene)
 }
 
+// Most scenes start with the files `events` and `berlin`.
 pub fn with_tool(scene: fn()) { with_files([("events", events), ("berlin", berlin)], scene) }
 
 pub fn printed_picture(arguments: Str, input: Str = "") -> Picture {

@@ -1,4 +1,4 @@
-// How the command reads events, puts them on local days, and limits their span.
+// How the command reads the events, and limits their totals and their span.
 import server/scenarios { run_command }
 import ../main { expect_summary, printed_picture, refused, too_wide, with_files, with_tool }
 
@@ -20,6 +20,29 @@ test "it reads files that use every part of their formats" with scenarios {
     expect tips.count(tip => tip.ends_with(": no data")) == 364
     expect tips.has("Sun 2024-06-30: 1,500.499999")
     expect tips.has("Mon 2024-07-01: 9,223,372,036,854.775807")
+  })
+}
+
+test "a spreadsheet's export is summed exactly, and meets the last goal that's given"
+    with scenarios {
+  input = "\u{feff}Note, Amount ,TIME\r\n\"run, long\",0.1,2024-05-02\r\n,,\r\n\r\n"
+    + "walk, 1.5e3 , 20240501\r\nswim,0.2,2024-W18-4\r\n"
+  expected = """
+    Days: 2024-05-01 to 2024-05-02
+    Longest streak: 2 days, 2024-05-01 to 2024-05-02
+    Current streak: 2 days, 2024-05-01 to 2024-05-02
+    Best day: 1,500 on 2024-05-01
+    2024-05: total 1,500.3, met 2, missed 0, excused 0
+    2024: total 1,500.3, met 2, missed 0, excused 0
+    """
+  with_tool(() => expect_summary("--goal 2000 --goal 0.3", input, expected))
+}
+
+test "the limit on a day's total applies after each row" with scenarios {
+  input = "time,amount\n2024-03-01,9e12\n2024-03-01,9e12\n2024-03-01,-9e12\n"
+  with_tool(() => {
+    expect run_command("--summary", input: input)
+      == refused(1, "standard input, line 3: the day's total is more than 9.2 trillion from 0")
   })
 }
 
@@ -60,17 +83,6 @@ test "other notes of several lines are read" with scenarios {
     2024: total 18, met 3, missed 0, excused 0
     """
   with_tool(() => expect_summary("", input, expected))
-}
-
-test "the clock table and the day's start decide the totals" with scenarios {
-  with_tool(() => {
-    in_utc = printed_picture("events").tips()
-    expect in_utc.has("Wed 2024-02-28: 5") and in_utc.has("Sun 2024-06-30: 40")
-    local = printed_picture("events --clocks berlin").tips()
-    expect local.has("Thu 2024-02-29: 7.5") and local.has("Mon 2024-07-01: 40")
-    expect local.has("Wed 2024-02-28: no data") and local.has("Fri 2024-03-01: 0")
-    expect run_command("events --clocks berlin --day-start 1") == run_command("events")
-  })
 }
 
 test "a stray year is refused with its line, and nothing is saved" with scenarios {

@@ -20,6 +20,13 @@ test "a goal that isn't an amount above zero is refused" with scenarios {
   })
 }
 
+test "a goal of zero is told to be above zero" with scenarios {
+  with_tool(() => {
+    expect run_command("--goal 0 --summary", input: "time,amount\n2024-03-01,5\n")
+      == refused(2, "--goal: has to be above zero (see --help)")
+  })
+}
+
 test "a goal that's too large is told the limit" with scenarios {
   with_tool(() => {
     expect run_command("events --goal 10000000000000 --summary") == refused(

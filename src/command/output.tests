@@ -2,7 +2,7 @@
 // real streams.
 import file_details
 import server/scenarios { CommandResult, check_all_or_nothing, run_command, start_command }
-import ../main { events, refused, with_tool }
+import ../main { events, refused, with_files, with_tool }
 
 test "it reads a file or standard input, and prints or saves" with scenarios {
   with_tool(() => {
@@ -101,6 +101,12 @@ test "--out is judged before the inputs are read" with scenarios {
     scenarios.write_file("notes", "<sv")
     inputs = each("", "missing", "berlin", "events --clocks events")
     expect run_command("{inputs} -o notes") == refused(2, not_a_picture)
+  })
+}
+
+test "a refused --out is reported before a mistake in a row, even with --summary" with scenarios {
+  with_files([("bad.csv", "time,amount\n2024-03-01,lots\n"), ("notes.txt", "Buy milk\n")], () => {
+    expect run_command("bad.csv --summary -o notes.txt") == refused(2, not_a_picture)
   })
 }
 
