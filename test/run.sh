@@ -1,5 +1,6 @@
 #!/bin/sh
 # Tests the output and exit codes of the built program, $PROGRAM. It runs in an empty folder.
+# Writing into an input is tried in inputs_are_kept.sh.
 set -eu
 
 # Runs a command, saves what it prints in the files out and err, and checks its exit code.
@@ -25,19 +26,6 @@ mv out printed.svg
 
 expect_exit 0 "$PROGRAM" --out saved.svg < events.csv
 cmp printed.svg saved.svg
-
-expect_exit 2 "$PROGRAM" events.csv --out events.csv
-expect_text events.csv time,amount
-
-expect_exit 2 "$PROGRAM" --out events.csv < events.csv
-expect_text events.csv time,amount
-
-cp events.csv a.csv
-for command in 'a.csv >> a.csv' 'a.csv --summary >> a.csv' 'a.csv 1<> a.csv'; do
-  expect_exit 2 sh -c "\"\$PROGRAM\" $command"
-  expect_text err 'standard output is an input file'
-  cmp a.csv events.csv
-done
 
 # A stream gets the picture, even if it's redirected to a file that holds something else.
 ln -s /dev/stdout to-stdout
