@@ -1,9 +1,10 @@
 // What the tests of several modules build their examples from, whether written out or generated.
 import time { Date }
 import ./clocks { LocalDays }
-import ./goals { Goal, Holiday, Plan, Weekday, WeekdaysOff }
+import ./goals { Goal, Holiday, Plan }
 import ./input
 import ./totals { Series }
+import ./weekdays { Weekday }
 
 pub fn date(year: Int, month: Int, day: Int) -> Date {
   Date.of(year, month, day) else panic("that's a date")
@@ -36,5 +37,5 @@ pub type SomeWeekdays = List<Weekday> where it.size <= 6
 pub data SmallPlan { goal: SmallGoal?, off: SomeWeekdays }
 
 pub fn SmallPlan.to_plan(self, holidays: [Holiday] = []) -> Plan {
-  Plan { goal: @goal.map(least => Goal(least)), weekdays_off: WeekdaysOff { days: @off }, holidays }
+  Plan { goal: @goal.map(least => Goal(least)), weekdays_off: @off, holidays }
 }

@@ -1,6 +1,7 @@
 // Judges each day against what the user set out to do, and the days that they take off.
 import time { Date }
 import ./totals { Amount, Series }
+import ./weekdays { WeekdaysOff }
 
 // The least that a day's total has to be.
 pub type Goal = Amount where it > 0
@@ -17,44 +18,6 @@ pub TypedAmount is FromText {
   misfit = "has to be a number with at most 6 decimal places and within 9.2 trillion of 0"
 
   fn read(text: Str) -> TypedAmount? { TypedAmount { amount: try Amount.read(text) } }
-}
-
-pub table Weekday | number: Int {
-  mon             | 1
-  tue             | 2
-  wed             | 3
-  thu             | 4
-  fri             | 5
-  sat             | 6
-  sun             | 7
-}
-
-// Some weekdays, but not all seven.
-pub data WeekdaysOff { days: List<Weekday> = [] }
-
-pub WeekdaysOff is Shown {
-  fn text(self) -> Text { @days.map(day => day.name).join(",") }
-}
-
-pub WeekdaysOff is FromText {
-  misfit = "has to be some of mon,tue,wed,thu,fri,sat,sun, but not all seven"
-
-  fn read(text: Str) -> WeekdaysOff? {
-    var days = List<Weekday>()
-    for name in text.split(',') { days.push_unique(try Weekday.from_name(name)) }
-    if days.size == Weekday.all.size { none } else { WeekdaysOff { days } }
-  }
-}
-
-// The weekdays that are in any of the lists, or none if that's all seven.
-pub fn WeekdaysOff.union(lists: [WeekdaysOff]) -> WeekdaysOff? {
-  claim (result is none) == every day: Weekday { lists.any(list => list.days.has(day)) }
-  claim if result is some(off) {
-    every day: Weekday { off.days.has(day) == lists.any(list => list.days.has(day)) }
-  }
-
-  days = Weekday.all.filter(day => lists.any(list => list.days.has(day)))
-  if days.size == Weekday.all.size { none } else { WeekdaysOff { days } }
 }
 
 // Includes both ends.
@@ -108,18 +71,14 @@ fn mark_holidays(holidays: [Holiday], series: Series) -> List<Bool> {
 
 pub type Standing = met | excused | missed
 
-pub data Plan {
-  goal: Goal? = none,
-  weekdays_off: WeekdaysOff = WeekdaysOff {},
-  holidays: List<Holiday> = [],
-}
+pub data Plan { goal: Goal? = none, weekdays_off: WeekdaysOff = [], holidays: List<Holiday> = [] }
 
 pub spec fn Plan.is_met_by(self, total: Amount?) -> Bool {
   total is some(amount) and if @goal is some(goal) { amount >= goal } else { amount > 0 }
 }
 
 pub spec fn Plan.is_off(self, date: Date) -> Bool {
-  @weekdays_off.days.any(day => day.number == date.weekday())
+  @weekdays_off.any(day => day.number == date.weekday())
     or @holidays.any(holiday => holiday.covers(date))
 }
 
@@ -140,7 +99,7 @@ pub fn Plan.judge(self, series: Series) -> List<Standing> {
     if series.totals[day] is some(total) and total >= least {
       :met
     } else if is_holiday[day]
-        or @weekdays_off.days.any(off => off.number == series.date_at(day).weekday()) {
+        or @weekdays_off.any(off => off.number == series.date_at(day).weekday()) {
       :excused
     } else {
       :missed

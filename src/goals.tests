@@ -22,16 +22,16 @@ test "a day that just reaches the goal is met" {
   expect judged("4.999999 5 6 -5 .", Plan { goal: some(5) }) == "missed met met missed missed"
 }
 
-fn weekdays(list: Str) -> WeekdaysOff { WeekdaysOff.read(list) else panic("those are weekdays") }
+fn days_named(list: Str) -> WeekdaysOff { WeekdaysOff.read(list) else panic("those are weekdays") }
 
 test "a day off is excused whatever its total, unless it's met" {
-  plan = Plan { goal: some(5), weekdays_off: weekdays("mon,tue,wed,thu,fri") }
+  plan = Plan { goal: some(5), weekdays_off: days_named("mon,tue,wed,thu,fri") }
   expect judged("5 4 0 -1 . 4 .", plan) == "met excused excused excused excused missed missed"
 }
 
 test "each name is its own weekday" {
   day = each(0..7)
-  plan = Plan { weekdays_off: weekdays("mon tue wed thu fri sat sun".words().list()[day]) }
+  plan = Plan { weekdays_off: days_named("mon tue wed thu fri sat sun".words().list()[day]) }
   expect judged("0 0 0 0 0 0 0 0", plan)
     == List.filled_by(8, i => if i % 7 == day { "excused" } else { "missed" }).join(" ")
 }

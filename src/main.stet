@@ -6,12 +6,13 @@ import system { Disk }
 import time
 import ./classes { ClassCount }
 import ./clocks { LocalDays }
-import ./goals { Goal, Plan, TypedGoal, WeekdaysOff }
+import ./goals { Goal, Plan, TypedGoal }
 import ./grid { WeekStart }
 import ./heat_map { HeatMap }
 import ./input { BadInput }
 import ./summary
 import ./svg
+import ./weekdays { WeekdaysOff }
 
 // Draws timestamped amounts as a calendar heat map, in SVG.
 data Options {
@@ -134,7 +135,7 @@ fn print_summary(map: HeatMap) {
 fn run(options: Options) {
   claim before print_summary(_) { options.out is none or io.save_or_print returned _ }
 
-  weekdays_off = WeekdaysOff.union(options.off) else fail Failure {
+  weekdays_off = weekdays.union(options.off) else fail Failure {
     exit_code: 2,
     message: "the --off lists name all seven weekdays between them",
   }

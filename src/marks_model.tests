@@ -2,9 +2,10 @@
 // order and have one date each, and shares nothing with the code that works them out.
 import time { Date }
 import ./examples { date }
-import ./goals { Plan, Weekday }
+import ./goals { Plan }
 import ./picture { Showing }
 import ./totals { Amount }
+import ./weekdays { Weekday }
 
 // The dates that each kind of mark is on. An outline or a thread has a part for each of its years.
 pub data Marks {
@@ -19,7 +20,7 @@ pub data Marks {
 }
 
 fn is_off(plan: Plan, day: Date) -> Bool {
-  plan.weekdays_off.days.has(Weekday.all[day.weekday() - 1])
+  plan.weekdays_off.has(Weekday.all[day.weekday() - 1])
     or plan.holidays.any(holiday => holiday.from <= day and day <= holiday.to)
 }
 

@@ -1,7 +1,7 @@
 // These tests draw some events, read the picture back and check what it tells a reader.
 import ./classes { ClassCount }
 import ./examples { DaysLater, SmallPlan, SmallTotal, StartYear, date, plus, repeated }
-import ./goals { Holiday, Plan, WeekdaysOff }
+import ./goals { Holiday, Plan }
 import ./grid { WeekStart }
 import ./marks_model
 import ./picture { Element, Picture }
@@ -207,7 +207,7 @@ test "a streak runs through a weekend at New Year, and only its met days earn it
   events = repeated(date(2022, 12, 29), 2, 1)
     + repeated(date(2023, 1, 2), each(2, 3), 1)
     + repeated(date(2023, 7, 3), each(1, 6), 2)
-  plan = Plan { weekdays_off: WeekdaysOff { days: [:sat, :sun] } }
+  plan = Plan { weekdays_off: [:sat, :sun] }
   expect_right_marks(events, each(WeekStart.all), plan)
 }
 
@@ -370,7 +370,7 @@ test "threads are painted behind the cells, and marks in front of them" {
 
 test "an excused day keeps its color and its ring, diamond or star, and its dot is painted on it" {
   events = [(date(2024, 1, 1), 0), (date(2024, 1, 2), 1), (date(2024, 1, 3), 2)]
-  plan = Plan { goal: some(3), weekdays_off: WeekdaysOff { days: [:mon, :tue, :wed] } }
+  plan = Plan { goal: some(3), weekdays_off: [:mon, :tue, :wed] }
   expect_right_marks(events, :monday, plan)
 
   band = drawn(events, :monday, plan: plan).all_of("year")[0]
