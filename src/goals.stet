@@ -1,24 +1,11 @@
 // Judges each day against what the user set out to do, and the days that they take off.
 import time { Date }
+import ./amount_option { AmountOption }
 import ./totals { Amount, Series }
 import ./weekdays { WeekdaysOff }
 
 // The least that a day's total has to be.
-pub type Goal = Amount where it > 0
-
-// A goal on the command line. A plain Amount's refusal there would only give its decimal places.
-pub type TypedGoal = TypedAmount where it.amount > 0, "has to be above zero"
-pub data TypedAmount { amount: Amount }
-
-pub TypedAmount is Shown {
-  fn text(self) -> Text { @amount.text() }
-}
-
-pub TypedAmount is FromText {
-  misfit = "has to be a number with at most 6 decimal places and within 9.2 trillion of 0"
-
-  fn read(text: Str) -> TypedAmount? { TypedAmount { amount: try Amount.read(text) } }
-}
+pub type Goal = AmountOption where it > 0, "has to be above zero"
 
 // Includes both ends.
 pub data Holiday { from: Date, to: Date }
@@ -90,10 +77,14 @@ pub spec fn Plan.gives(self, series: Series, standings: [Standing]) -> Bool {
   }
 }
 
+// With no goal, a day has to be above zero. Totals are whole millionths, so that's the same as
+// reaching one millionth.
+const default_goal: Goal = 0.000_001
+
 pub fn Plan.judge(self, series: Series) -> List<Standing> {
   claim @gives(series, result)
 
-  least = @goal else Amount.units(1)
+  least = @goal else default_goal
   is_holiday = mark_holidays(@holidays, series)
   List.filled_by(series.totals.size, day => {
     if series.totals[day] is some(total) and total >= least {

@@ -4,7 +4,7 @@ import time { Date, DayNumber }
 import zone
 import ./clocks { Change, ClockTable, Instant, LocalDays, Offset, Seconds, Stamp }
 import ./goals { Holiday }
-import ./totals { Amount, Series, Totals, max_years }
+import ./totals { Amount, Series, Totals, amount_limit, max_years }
 
 // What's wrong with a file. It has no line if it's about the file as a whole.
 pub data BadInput { line: Int? = none, message: Text }
@@ -178,11 +178,11 @@ pub fn read_events(file: [u8], days: LocalDays) -> Series {
       else fail bad_line(line, "expected a time such as 2024-03-31T18:30Z, or a date")
     amount = Amount.read(amount_text) else fail bad_line(
       line,
-      "expected an amount such as 12.5, with up to 6 decimal places and within 9.2 trillion of 0",
+      "expected an amount such as 12.5, with up to 6 decimal places and within {amount_limit} of 0",
     )
     day = days.day_of(stamp) catch e { fail bad_line(line, e.message) }
     sums.add(day, amount) catch _ {
-      fail bad_line(line, "the day's total is more than 9.2 trillion from 0")
+      fail bad_line(line, "the day's total is more than {amount_limit} from 0")
     }
 
     // Comparing the sizes tells whether the day is new, without a second lookup for every row.

@@ -6,7 +6,7 @@ import system { Disk }
 import time
 import ./classes { ClassCount }
 import ./clocks { LocalDays }
-import ./goals { Goal, Plan, TypedGoal }
+import ./goals { Goal, Plan }
 import ./grid { WeekStart }
 import ./heat_map { HeatMap }
 import ./input { BadInput }
@@ -19,7 +19,7 @@ data Options {
   events: cli.File?,  // CSV with the columns time and amount, or else standard input
   clocks: cli.File?,  // CSV of clock changes, with the columns from and offset
   day_start: time.Hour = 0,  // the hour at which your day begins
-  goal: TypedGoal?,  // the least total that counts toward a streak
+  goal: Goal?,  // the least total that counts toward a streak
   off: List<WeekdaysOff>,  // the weekdays that don't break a streak, such as sat,sun
   holidays: List<cli.File>,  // CSV of more days off, with the columns from and to
   since: time.Year?,  // leave out the years before this one
@@ -109,7 +109,7 @@ fn read_map(options: Options, weekdays_off: WeekdaysOff) -> HeatMap {
     }
   }
 
-  var plan = Plan { goal: options.goal.map(goal => Goal(goal.amount)), weekdays_off }
+  var plan = Plan { goal: options.goal, weekdays_off }
   for file in options.holidays {
     plan.holidays += input.read_holidays(io.read(file.path())) catch BadInput(problem) {
       fail bad_input(file, problem)

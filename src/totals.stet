@@ -5,6 +5,9 @@ import ./grid { new_years_day, new_years_eve }
 // Exact, so that totals that are equal on paper are equal here, whatever order they're added in.
 pub type Amount = Decimal(6)
 
+// How far from zero an Amount can be, as messages give it.
+pub const amount_limit = "9.2 trillion"
+
 // An amount as people write it, such as 1,234.5.
 pub fn show(amount: Amount) -> Text { amount.text().without_trailing_zeros().with_commas() }
 
