@@ -1,9 +1,9 @@
 // Reads the CSV files: the events, the table of clock changes, and the holidays.
 import csv
 import time { Date, DayNumber }
-import zone
-import ./clocks { Change, ClockTable, Instant, LocalDays, Offset, Seconds, Stamp }
+import ./clocks { Change, ClockTable, LocalDays }
 import ./goals { Holiday }
+import ./times { parse_offset, parse_stamp }
 import ./totals { Amount, Series, Totals, amount_limit, max_years }
 
 // What's wrong with a file. It has no line if it's about the file as a whole.
@@ -94,44 +94,6 @@ fn each_row(file: [u8], first: Str, second: Str, handle: fn(Int, Str, Str) fails
   } catch csv.ParseError(e) {
     fail bad_line(e.line, "{e.kind.message()}")
   }
-}
-
-const date_end = ascii_set("Tt ")
-const clock_bytes = ascii_set("0123456789:")
-
-fn parse_stamp(text: Str) -> Stamp? {
-  parsed = try zone.parse_iso8601(text)
-  written = parsed.local_time()
-  separator = text.find_in(date_end) else return :date(written.date)
-  clock = text[separator + 1..text.skip(separator + 1, clock_bytes)]
-  var reading = Seconds(written.date.at(written.time).seconds())
-  var nanos = written.time.ms * 1_000_000 + parsed.extra_nanos
-
-  // The parser moves a leap second to the next minute, which may be on the next day.
-  if clock.ends_with("60") {
-    reading -= 1
-    nanos += 1_000_000_000
-  }
-
-  // It has no year 10000, so it holds 9999-12-31T24:00 back in the second before.
-  if clock.starts_with("24") and written.time.hour == 23 {
-    reading += 1
-    nanos = 0
-  }
-
-  if parsed.offset is some(offset) {
-    :zoned(Instant { second: reading - offset, nanos }, try Offset.of(offset))
-  } else {
-    :local(reading)
-  }
-}
-
-// Reads +HH:MM or -HH:MM, with :SS if there are seconds.
-fn parse_offset(text: Str) -> Offset? {
-  digits = try (text.strip_prefix("+") else text.strip_prefix("-"))
-  if digits.has('.') { return none }
-  seconds = (try time.TimeOfDay.parse(digits)).ms_since_midnight() / 1000
-  if text.starts_with("-") { -seconds } else { seconds }
 }
 
 pub fn read_clock_table(file: [u8]) -> ClockTable {

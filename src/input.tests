@@ -85,16 +85,6 @@ test "two rows of a clock table clash just if they're at the same instant" {
   }
 }
 
-test parse_offset {
-  "+00:00"    => some(0)
-  "+05:45"    => some(20_700)
-  "-00:30"    => some(-1800)
-  "+00:19:32" => some(1172)
-  "01:00"     => none
-  "+24:00"    => none
-  "+1"        => none
-}
-
 test "a spreadsheet's export is read" {
   events = "\u{feff}Note, Amount ,Time\r\n\"run, long\",12.5,2024-05-02\r\n,,\r\n\r\n"
     + "walk, 2 , 2024-05-01\r\nrefund,-0.25,2024-05-02\r\n"
