@@ -9,7 +9,8 @@ import ./clocks { LocalDays }
 import ./goals { Goal, Plan }
 import ./grid { WeekStart }
 import ./heat_map { HeatMap }
-import ./input { BadInput }
+import ./input
+import ./rows { BadInput }
 import ./summary
 import ./svg
 import ./weekdays { WeekdaysOff }
