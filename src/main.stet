@@ -41,24 +41,66 @@ Options is cli.Cli {
   out as "-o --out"
 }
 
-type Failure { exit_code: u8, message: Text }
+// Where the picture goes. A summary is always printed, and takes the picture's place unless that's
+// saved.
+type Destination = nowhere | printed | saved(Path)
+
+fn Options.destination(self) -> Destination {
+  if @out is some(file) { :saved(file.path()) } else if @summary { :nowhere } else { :printed }
+}
+
+table Exit   | code: u8 {
+  bad_input  | 1
+  refused    | 2  // cli.report gives a wrong option this code too
+  unreadable | 2
+  unwritable | 3
+}
+
+type Failure { exit: Exit, message: Text }
 
 fn bad_input(file: cli.File?, problem: BadInput) -> Failure {
   name = file?.text() else "standard input"
   line = if problem.line is some(number) { ", line {number}" } else { "" }
-  Failure { exit_code: 1, message: "{name}{line}: {problem.message}" }
+  Failure { exit: :bad_input, message: "{name}{line}: {problem.message}" }
 }
 
-fn unwritable(reason: io.Error) -> Failure {
-  Failure { exit_code: 3, message: "couldn't write the picture: {reason}" }
+fn refusal(message: Str) -> Failure { Failure { exit: :refused, message } }
+
+fn unwritable(what: Str, reason: io.Error) -> Failure {
+  Failure { exit: :unwritable, message: "couldn't write the {what}: {reason}" }
+}
+
+// The first guard on output: wherever the picture or the summary goes, that was found not to be one
+// of the inputs.
+claim never uses Stdout except [io.save_or_print, print_summary, cli.read, cli.report]
+claim before io.save_or_print(out, _) { is_cleared(out else standard_output) }
+claim before print_summary(_) { is_cleared(standard_output) }
+
+spec fn is_cleared(out: Path) -> Bool {
+  any read_map(options) returned _ { is_input(out, options) returned false }
 }
 
 const standard_output: Path = "/dev/stdout"
 
+fn check_inputs_are_kept(options: Options) {
+  prints_into_input = refusal("standard output is an input file")
+  destination = options.destination()
+  prints = destination is :printed or options.summary
+  if prints and is_input(standard_output, options) { fail prints_into_input }
+
+  if destination is :saved(out) and is_input(out, options) {
+    // `-o /dev/stdout >> a.csv` is printing too. Its mistake is the redirection, and not --out.
+    if is_stream(out) and io.is_same_file(out, standard_output) { fail prints_into_input }
+    fail refusal("--out names an input file")
+  }
+}
+
 // Whether this is a regular file that the run reads, perhaps as its standard input. A terminal can
 // safely be both input and output.
 fn is_input(out: Path, options: Options) -> Bool {
-  existing = io.stat(out) catch e { fail unwritable(e) }
+  // An output that can't be looked up, such as a loop of links, can't be written either. If that
+  // failure were passed on, main would take it for an input that can't be read.
+  existing = io.stat(out) catch e { fail unwritable("picture", e) }
   if existing?.kind != some(:file) { return false }
 
   events: Path = options.events?.path() else "/dev/stdin"
@@ -73,16 +115,20 @@ fn is_stream(out: Path) -> Bool {
   is_link and Disk.save_target(out) is :same
 }
 
-fn check_inputs_are_kept(options: Options) {
-  prints_into_input = Failure { exit_code: 2, message: "standard output is an input file" }
-  if (options.out is none or options.summary) and is_input(standard_output, options) {
-    fail prints_into_input
-  }
+// The second guard: there's one way to write a file, and once the inputs have been read, that file
+// was found to be new, empty or a picture.
+claim never uses files except [files.read, io.save_or_print]
 
-  if options.out?.path() is some(out) and is_input(out, options) {
-    if is_stream(out) and io.is_same_file(out, standard_output) { fail prints_into_input }
-    fail Failure { exit_code: 2, message: "--out names an input file" }
+claim before io.save_or_print(out, _) {
+  if out is some(path) {
+    last would_replace_data(path) returned false
+      and after read_map returned _ { would_replace_data(path) returned false }
   }
+}
+
+fn check_replaceable(out: Path) {
+  is_data = would_replace_data(out) catch e { fail unwritable("picture", e) }
+  if is_data { fail refusal("--out names a file that isn't a picture") }
 }
 
 // Whether saving here would replace a file that's neither empty nor a picture.
@@ -92,14 +138,6 @@ fn would_replace_data(out: Path) -> Bool {
 
   opening = io.open(out).read_exact(0, 4) else return true
   opening != "<svg".bytes
-}
-
-fn check_replaceable(out: Path?) {
-  path = out else return
-  is_data = would_replace_data(path) catch e { fail unwritable(e) }
-  if is_data {
-    fail Failure { exit_code: 2, message: "--out names a file that isn't a picture" }
-  }
 }
 
 fn read_map(options: Options, weekdays_off: WeekdaysOff) -> HeatMap {
@@ -127,61 +165,44 @@ fn read_map(options: Options, weekdays_off: WeekdaysOff) -> HeatMap {
   HeatMap(series, options.week_start, options.classes, plan, since)
 }
 
+// Saves it, or prints it if there's no path.
+fn write_picture(picture: Str, out: Path?) {
+  // The file may have been filled meanwhile, as by `export | tee a.csv | days -o a.csv`.
+  if out is some(path) { check_replaceable(path) }
+  io.save_or_print(out, add => add(picture)) catch e { fail unwritable("picture", e) }
+}
+
 fn print_summary(map: HeatMap) {
-  io.with_stdout(add => add(summary.write(map))) catch e {
-    fail Failure { exit_code: 3, message: "couldn't write the summary: {e}" }
-  }
+  io.with_stdout(add => add(summary.write(map))) catch e { fail unwritable("summary", e) }
 }
 
 fn run(options: Options) {
   claim before print_summary(_) { options.out is none or io.save_or_print returned _ }
 
-  weekdays_off = weekdays.union(options.off) else fail Failure {
-    exit_code: 2,
-    message: "the --off lists name all seven weekdays between them",
-  }
+  weekdays_off = weekdays.union(options.off)
+    else fail refusal("the --off lists name all seven weekdays between them")
 
+  destination = options.destination()
   check_inputs_are_kept(options)
-  out = options.out?.path()
-  check_replaceable(out)
-  map = read_map(options, weekdays_off)
-  if out is not none or not options.summary {
-    picture = svg.draw(map, options.title)
+  if destination is :saved(out) { check_replaceable(out) }
 
-    // The file may have been filled meanwhile, as by `export | tee a.csv | days -o a.csv`.
-    check_replaceable(out)
-    io.save_or_print(out, add => add(picture)) catch e { fail unwritable(e) }
+  map = read_map(options, weekdays_off)
+  match destination {
+    :nowhere => {}
+    :printed => write_picture(svg.draw(map, options.title), none)
+    :saved(out) => write_picture(svg.draw(map, options.title), out)
   }
 
   if options.summary { print_summary(map) }
 }
-
-// There's one way to write a file, and that path is checked once the inputs have been read.
-claim never uses files except [files.read, io.save_or_print]
-
-claim before io.save_or_print(out, _) {
-  if out is some(path) {
-    last would_replace_data(path) returned false
-      and after read_map returned _ { would_replace_data(path) returned false }
-  }
-}
-
-// Wherever the picture or the summary goes, that was found not to be one of the inputs.
-spec fn is_cleared(out: Path) -> Bool {
-  any read_map(options) returned _ { is_input(out, options) returned false }
-}
-
-claim never uses Stdout except [io.save_or_print, print_summary, cli.read, cli.report]
-claim before io.save_or_print(out, _) { is_cleared(out else standard_output) }
-claim before print_summary(_) { is_cleared(standard_output) }
 
 fn main() -> u8 {
   options = cli.read<Options>("days") catch e { return cli.report(e) }
   run(options) catch e {
     return match e {
       Failure(failure) =>
-        io.report(failure.exit_code, "days: {system.unquoted_line(failure.message)}")
-      io.Error(reason) => io.report(2, "days: {reason}")
+        io.report(failure.exit.code, "days: {system.unquoted_line(failure.message)}")
+      io.Error(reason) => io.report(Exit.unreadable.code, "days: {reason}")
     }
   }
 
