@@ -1,14 +1,31 @@
 # A Year of Days
 
-Turns timestamped amounts into a calendar heat map, as SVG. It totals each local day, groups the
-totals into the color classes with the least spread, and draws a band of week columns for every
-year from the first event's to the last one's, or just for the recent ones.
+This program lets you see several years of workouts, sales or anything else that you count, at a
+glance. It reads amounts with their times from a CSV file, totals each day, and draws a calendar heat
+map as SVG, with your streaks and record days marked. It can also print a summary of each month.
 
-    stet build    # writes tmp/main
-    tmp/main sample/runs.csv --clocks sample/berlin.csv --day-start 4 --title "Kilometers run" -o tmp/runs.svg
-    printf 'time,amount\n2024-02-29,3\n' | tmp/main > tmp/leap.svg
+Most of its rules on days, colors and streaks are [proved](#whats-proved). Reading the files and
+drawing the picture are [only tested](#whats-only-tested).
 
-Open the picture in a browser, and point at a cell to see its date and total.
+## Drawing a picture
+An events file has a header, and then a time and an amount in each row:
+
+    time,amount
+    2024-03-30T23:30Z,5.2
+    2024-03-31 18:00,-1
+    2024-04-01,0
+
+There's a longer one in sample/runs.csv. From the project's top folder, build the program and draw it:
+
+    stet build
+    tmp/main sample/runs.csv --title "Kilometers run" -o tmp/runs.svg
+
+The build names the program after src/main.stet, so these examples run it as `tmp/main`. Its own name
+is `days`, which is what it calls itself in its help and its messages.
+
+Open tmp/runs.svg in a browser, and point at a cell to see its date and total. There's a band of week
+columns for every year from the first event's to the last one's. The totals are grouped into the color
+classes that have the least spread, and larger totals are darker.
 
 | Mark | Meaning |
 |-|-|
@@ -20,6 +37,11 @@ Open the picture in a browser, and point at a cell to see its date and total.
 | Red outline | The longest streak, or the earliest if several tie |
 | Red thread | Another streak of 5 met days or more |
 
+If you name no file, the program reads standard input, and without `-o` it prints the picture:
+
+    printf 'time,amount\n2024-02-29,3\n' | tmp/main > tmp/leap.svg
+
+## The options
 | Option | Meaning | Default |
 |-|-|-|
 | `EVENTS` | The events, as CSV | standard input |
@@ -41,19 +63,30 @@ is repeated, the last one counts.
 
 A long title shrinks to stay on one line. A very long one, or one of very wide letters, may not fit.
 
-`--out` replaces a regular file only if it's empty or its first four bytes are `<svg`. Its name
-doesn't matter, and a link is judged by what it leads to. Any other file is refused before the inputs
-are read, and left as it was. So is one that can't be read, which counts as a picture that can't be
-written. Terminals, pipes, /dev/null and /dev/stdout are simply written to.
+## Events and their days
+Every file that the program reads is CSV with a header, and its rows may be in any order. An event's
+time is in ISO 8601. Amounts are exact, with up to 6 decimal places. A day's total has to be within 9.2
+trillion of zero after each row, so 9e12, 9e12 and -9e12 are refused in that order, and accepted in another.
 
-A run that would print into one of its inputs, under any name, as `days a.csv >> a.csv` would, is
-refused before the inputs are read, and nothing is saved. The program can't tell which file a pipe's
-events came from, and with `> a.csv` the shell has emptied the file already.
+A time with no offset is taken to be on your clock. One with an offset or a Z is moved to your clock if
+you give a clock table, and is otherwise read as it's written. This counts the sample's runs by the
+clocks of Berlin, in days that begin at 04:00:
 
-    days: standard output is an input file
+    tmp/main sample/runs.csv --clocks sample/berlin.csv --day-start 4 -o tmp/berlin.svg
 
-It exits with 1 for a mistake in an input, 2 for a wrong option, a refused output or an input that
-can't be read, and 3 if the picture or the summary can't be written.
+Each row of the clock table gives an instant, and your clock's offset from UTC from then on. An
+event that needs the table and is before its first row is refused.
+
+    from,offset
+    2023-10-29T01:00Z,+01:00
+    2024-03-31T01:00Z,+02:00
+
+**The table's last row holds forever, and the last row of sample/berlin.csv is in October 2025.** With
+that table, later summers are read in winter time, with no warning, so add a row for each later change.
+
+**Under `--day-start 4`, a time of midnight counts toward the date before, while a bare date doesn't
+move.** So `2024-03-01 00:00:00` counts toward February 29, and `2024-03-01` toward March 1. Watch for
+this if your dates are exported as midnights.
 
 ## Goals, days off and streaks
 Every date is one of these:
@@ -66,8 +99,17 @@ its count of met days, while its outline or thread also runs through the excused
 Where a thread goes on into another week or year, red shows beyond the square, even if `--since` hides
 the earlier year. The legend gives the goal. Goals and days off change no total, color or record.
 
+Each row of a holidays file is a range of bare dates, with both ends included, and a blank `to` means one
+day. Rows may overlap or lie outside the calendar, and there may be none. The clocks and the starting
+hour never move these dates. A bad date, or a `to` before its `from`, is a mistake in the input.
+
+    from,to,name
+    2024-12-24,2024-12-31,Closed for Christmas
+    2025-01-01,,New Year
+
 ## The summary
-Say that a shop closes at weekends and aims for 500 a day, and that sales.csv is this:
+Say that a shop closes at weekends and aims for 500 a day, and that its sales are those in
+sample/sales.csv:
 
     time,amount
     2024-02-27,500
@@ -79,7 +121,11 @@ Say that a shop closes at weekends and aims for 500 a day, and that sales.csv is
     2024-03-04T15:00,400
     2024-03-05,300
 
-Then `tmp/main sales.csv --goal 500 --off sat,sun --summary -o shop.svg` saves the picture, and prints:
+It can ask for both the picture and the summary:
+
+    tmp/main sample/sales.csv --goal 500 --off sat,sun --summary -o tmp/shop.svg
+
+That saves the picture, and prints:
 
     Days: 2024-02-27 to 2024-03-05
     Longest streak: 5 days, 2024-02-27 to 2024-03-04
@@ -97,6 +143,8 @@ month that it touches has a line, and each year's line follows its last month's.
 one that no missed day follows, up to the span's end. Either streak, or the best day, may be `none`.
 
 ## Only the recent years
+This draws and summarizes the sample from 2024 on:
+
     tmp/main sample/runs.csv --since 2024 --summary -o tmp/recent.svg
 
 `--since` leaves out the bands before that year. The others are drawn, even one with no events, and
@@ -110,50 +158,60 @@ the longest streak lies in the years that are left out, there's no star or no ou
 and the summary still give its dates.
 
 Every row is still checked, and the limit of 100 years goes by all the events. If there are none in
-that year or later, the exit code is 1, and nothing is printed or saved.
+that year or later, the exit code is 1, and nothing is printed or saved:
 
-    days: runs.csv: there are no events in 2026 or later
+    tmp/main sample/runs.csv --since 2026
 
-## The inputs
-Each file has a header, and their rows may be in any order. In the events, a time is in ISO 8601:
+The sample ends in 2025, so that says:
 
-    time,amount
-    2024-03-30T23:30Z,5.2
-    2024-03-31 18:00,-1
-    2024-04-01,0
+    days: sample/runs.csv: there are no events in 2026 or later
 
-A time with an offset or a Z is moved to your clock by the table. One without is taken to be on your
-clock already. A bare date counts toward that date, whenever the day starts. Amounts are exact, with
-up to 6 decimal places, and a day's running total has to stay within 9.2 trillion of zero.
+## Printing and saving
+The picture is printed, unless `--out` gives a place to save it or `--summary` takes its place.
+
+`--out` replaces a regular file only if it's empty or its first four bytes are `<svg`. **So it replaces
+any file that begins with `<svg`, even a drawing that this program didn't make.** The file's name
+doesn't matter, and a link is judged by what it leads to. Any other file is refused before the inputs
+are read, and left as it was. So is one that can't be read, which counts as a picture that can't be
+written. Terminals, pipes, /dev/null and /dev/stdout are simply written to.
+
+A run that would print or save into one of its inputs, under any name, is refused before the inputs are
+read, and nothing is saved:
+
+    cp sample/runs.csv tmp/a.csv
+    tmp/main tmp/a.csv >> tmp/a.csv
+
+That leaves the file as it was, and says:
+
+    days: standard output is an input file
+
+The program can't tell which file a pipe's events came from, and with `> tmp/a.csv` the shell would have
+emptied the file already.
+
+## Mistakes and exit codes
+The program exits with 1 for a mistake in an input, 2 for a wrong option, a refused output or an input
+that can't be read, and 3 if the picture or the summary can't be written.
 
 A picture has at most 100 years, so 1925 to 2024 is drawn, and 1924 to 2024 isn't. That goes by the
 days that the events count toward, whatever their amounts. A wider span is a mistake in the input,
-which is reported if no single row has one. The message gives the earliest day and the latest, each
-with the first line that counts toward it.
+which is reported if no single row has one:
 
-    days: runs.csv: the events span more than 100 calendar years, from 0224-03-01 (line 3) to 2024-03-02 (line 4)
+    printf 'time,amount\n2024-03-02,5\n0224-03-01,1\n' | tmp/main
 
-Each row of the clock table gives an instant, and your clock's offset from UTC from then on. An
-event that needs the table and is before its first row is refused.
+The message gives the earliest day and the latest, each with the first line that counts toward it:
 
-    from,offset
-    2023-10-29T01:00Z,+01:00
-    2024-03-31T01:00Z,+02:00
-
-Each row of the holidays is a range of bare dates, with both ends included, and a blank `to` means one
-day. Rows may overlap or lie outside the calendar, and there may be none. The clocks and the starting
-hour never move these dates. A bad date, or a `to` before its `from`, is a mistake in the input.
-
-    from,to,name
-    2024-12-24,2024-12-31,Closed for Christmas
-    2025-01-01,,New Year
+    days: standard input: the events span more than 100 calendar years, from 0224-03-01 (line 3) to 2024-03-02 (line 2)
 
 A quoted cell may run over several lines, so two stray quotes, such as ditto marks, can join their rows
 into one. In all three kinds of file, a row that runs over several lines is therefore a mistake if two
 of those lines, split at every comma, each have as many cells as the header, with a valid time or date
-under `time` or `from`. The message gives the row's first line. Other notes of several lines are read.
+under `time` or `from`. Other notes of several lines are read, but this file is refused:
 
-    days: log.csv, line 3: a quoted cell seems to hold another row
+    printf 'time,amount,note\n2024-03-01,5,park\n2024-03-02,6,"\n2024-03-03,7,"\n' | tmp/main
+
+The message gives the row's first line:
+
+    days: standard input, line 3: a quoted cell seems to hold another row
 
 This can't catch every stray quote. If one of the two joined rows has a mistyped date, a quoted time
 or a comma in a note, the second may still be lost. To write a ditto mark safely, type `""""`.
@@ -163,7 +221,7 @@ The rules on days, colors, streaks and the summary are about the calendar that t
 They start from times, amounts and options that have been read, and stop before anything is drawn or
 written as text.
 
-Days and totals:
+These are proved of days and totals:
 - A timestamp goes to the day that the clock change in force and the starting hour give. It's refused
   only if it's before the clock table that it needs, or its day is outside the years 0 to 9999.
 - Adding an amount changes that day's total by exactly that much, and no other day's. Every day's
@@ -176,7 +234,7 @@ Days and totals:
   no total, streak or record, or whether a day is met, excused or missed. If `--since` is no later than
   the first event's year, the whole calendar is the same as without it.
 
-Colors, which are chosen from just the days that are shown and have data:
+These are proved of the colors, which are chosen from just the days that are shown and have data:
 - Equal totals share a color, and a larger total is no lighter in red, green or blue. A day with no
   data has a color that no total has, including zero.
 - Each class has a color of its own, and its lowest total, highest total and count of days are right.
@@ -184,7 +242,8 @@ Colors, which are chosen from just the days that are shown and have data:
   total's squared distance from its class's mean.
 - There are as many classes as were asked for, unless every distinct total already has its own.
 
-Streaks and records, which go by all the years, even those that `--since` leaves out:
+These are proved of streaks and records, which go by all the years, even those that `--since` leaves
+out:
 - Joining the `--off` lists loses no weekday and adds none, and is refused just if they name all seven.
 - Each day is met, excused or missed as its total, the goal, the weekdays off and the holidays say.
 - Each streak begins and ends on a met day, holds no missed day and runs as far as it can, and its
@@ -200,14 +259,14 @@ Streaks and records, which go by all the years, even those that `--since` leaves
 - The records are exactly the days above zero that beat every earlier day. The best day is the first to
   reach the highest total, if that's above zero.
 
-The summary:
+These are proved of the summary:
 - Its span runs from the first day with data that's shown to the last. Its current streak is the one
   that no missed day follows up to the span's end, if there is one.
 - Its months are the calendar's, cut to the span, and each date of the span is in exactly one. A
   month's or a year's total and counts are exactly those of its days, and a year's are the sums of its
   months'.
 
-Files:
+These are proved of the output:
 - No file is written without first passing the check that it's new, empty or a picture, after the
   inputs have been read.
 - Neither the picture nor the summary is printed or saved without first passing the check that it
@@ -218,6 +277,7 @@ Files:
 The proof of least spread is in src/spread.stet and src/least_spread.stet, and none of it runs.
 
 ## What's only tested
+These jobs have tests, but no proofs:
 - Reading the CSV files and the command line, including which weekday each name stands for, and
   noticing a row inside a quoted cell.
 - Saving the picture whole or not at all.
@@ -239,7 +299,12 @@ No test renders the picture. The style sheet is only checked for lines that woul
 that would hide a color, and the width of text is an estimate.
 
 ## What's checked at run time
-Other indexes and arithmetic, and what one function requires of another, such as a year that's in the
-calendar. If one of those checks failed, the program would stop there. It would write no picture, unless
-the failure was in the summary, which is worked out after the save. The proofs don't rule out such a
-failure, and say nothing about time or memory.
+The program checks its other indexes and arithmetic as it runs, and what one function requires of
+another, such as a year that's in the calendar. If one of those checks failed, the program would stop
+there. It would write no picture, unless the failure was in the summary, which is worked out after the
+save. The proofs don't rule out such a failure, and say nothing about time or memory.
+
+## Running the proofs and the tests
+`stet prove` checks the proofs, and `stet test --scripts` runs the tests. A module's tests are beside it
+in src/, those of the whole command are in src/command/ by subject, and the scripts in test/ try the
+built program.
